@@ -1,0 +1,15 @@
+# Notes
+
+## Open questions about the spec
+- **Which visit stays when a loop closes on an essential one?** The essential one does, and the earlier visit to that place is erased, since keeping both would repeat a place for no reason. So `a b c b* d` gives `a b* d`. If both are essential, both stay and what lay between them is erased.
+- **What is a dead end?** The spec doesn't say. Here it's a visit from which the visitor went nowhere new, but straight back to close a loop.
+- **Who pays for a repeated visit?** The side trip does. Working forward, that's the visit that came back, and working backward it's the one that set out.
+- **May a cost be negative?** Yes, since the totals still add up.
+
+## Rules that must always hold
+1. Putting the side trips back gives me my original list, exactly.
+2. The direct trail starts where I started, ends where I ended, and never takes a step that I didn't take.
+3. A visit that I marked essential is never erased.
+4. The direct trail repeats a place only to keep an essential visit.
+5. The costs of the trail and its detours add up to my total, with nothing lost or counted twice.
+6. A long or deeply nested history never crashes or stalls my program.

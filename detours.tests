@@ -1,0 +1,64 @@
+// A walk is written as words, such as "a b1 c b2". A word's first letter is its place.
+fn erased(walk: Str) -> Trail<Text> {
+  erase_loops(walk.words().map(word => Text(word)), word => word[0])
+}
+
+// Writes a trail with each side trip in brackets.
+fn drawn(found: Trail<Text>) -> Text { drawn_steps(found, found.steps) }
+
+fn drawn_steps(found: Trail<Text>, steps: [Step<Text>]) -> Text {
+  steps
+    .map(step => match step {
+      :visit(visit) => visit.item
+      :side_trip(trip) => "[{drawn_steps(found, found.steps_in(trip))}]"
+    })
+    .join(" ")
+}
+
+test "a walk without loops is left alone" {
+  walk = each("", "a", "a b c")
+  expect drawn(erased(walk)) == walk
+}
+
+test "a loop is erased along with the visit that closed it" {
+  found = erased("a b1 c b2 d")
+  expect drawn(found) == "a b1 [c b2] d"
+  expect found.direct() == ["a", "b1", "d"]
+  expect found.restore() == ["a", "b1", "c", "b2", "d"]
+}
+
+test "a side trip says when it left, when it came back and what it erased" {
+  :side_trip(trip) = erased("a b c b d e b").steps[3] else panic("a side trip was expected")
+  expect (trip.left_at, trip.back_at, trip.start, trip.end) == (3, 6, 4, 7)
+}
+
+// Side trips nest, and those from one place stand side by side.
+expect drawn(erased("a b c d c b e")) == "a b [c [d c] b] e"
+expect drawn(erased("a b c b d b e")) == "a b [c b] [d b] e"
+
+// A round trip leaves one visit, and a reload is a side trip that goes nowhere.
+expect drawn(erased("a b c a")) == "a [b c a]"
+expect drawn(erased("a a a b")) == "a [a] [a] b"
+
+// A place that was erased is new when it's next visited.
+expect drawn(erased("a b a c b d")) == "a [b a] c b d"
+
+test "the outline has each side trip just before its steps" {
+  found = erased("a b c b a d")
+  lines = found.outline().map(line => match line.step {
+    :visit(visit) => "{line.depth}:{visit.item}"
+    :side_trip(_) => "{line.depth}:trip"
+  })
+
+  expect lines.join(" ") == "0:a 0:trip 1:b 1:trip 2:c 2:b 1:a 0:d"
+}
+
+test "putting the side trips back gives the original list" (visits: List<u8>) {
+  expect erase_loops(visits, visit => visit % 5).restore() == visits
+}
+
+test "visits and keys may be borrowed" {
+  found = erase_loops(["/", "/faq?q=1", "/mail", "/faq?q=2"], url => url.cut('?').0)
+  expect found.direct() == ["/", "/faq?q=1"]
+  expect found.restore() == ["/", "/faq?q=1", "/mail", "/faq?q=2"]
+}

@@ -1,0 +1,118 @@
+// A direct trail with its side trips, and the ways to read one.
+//
+// Side trips can nest half as deep as the list is long. So a trail keeps their steps in one table,
+// and nothing here recurses, nor does copying, comparing or dropping a trail.
+import ./loops { Mark }
+
+// One of the caller's visits, and its position in the original list.
+pub data Visit<T> { item: T, position: Size }
+
+// An erased loop. The visitor left a place at the position left_at, and was next there at back_at.
+// The visits at start..end were erased, counting those of the side trips nested in this one.
+pub type SideTrip {
+  pub readonly left_at: Size,
+  pub readonly back_at: Size,
+  pub readonly start: Size,
+  pub readonly end: Size,
+  row: Size,  // This is where the trail's table has its steps.
+}
+
+SideTrip is Equal
+
+pub type Step<T> = visit(Visit<T>) | side_trip(SideTrip)
+
+// A line of a trail's outline. Its depth counts the side trips that the step is inside.
+pub data Line<T> { depth: Size, step: read Step<T> }
+
+pub type Trail<T> {
+  // The visits of the direct trail and the side trips between them, in the order they happened.
+  pub readonly steps: List<Step<T>>,
+  table: List<List<Step<T>>>,
+}
+
+// Returns the visits that weren't erased.
+pub fn Trail.direct<T: Copy>(self) -> List<T> { @steps.filter_map(step => step.item()) }
+
+// Returns a side trip's own visits and the side trips between them, in the order they happened.
+// The side trip has to be one of this trail's.
+pub fn Trail.steps_in(self, trip: SideTrip) -> [Step<T>] { @table[trip.row] }
+
+// Returns the steps at every depth in the order they began, so a side trip comes just before its
+// own steps.
+pub fn Trail.outline(self) -> List<Line<T>> {
+  var lines = List<Line<T>>(), waiting = List<Line<T>>()
+  for step in reverse @steps { waiting.push(Line { depth: 0, step }) }
+  while waiting.pop() is some(line) {
+    lines.push(line)
+    if line.step is :side_trip(trip) {
+      for step in reverse @steps_in(trip) { waiting.push(Line { depth: line.depth + 1, step }) }
+    }
+  }
+
+  lines
+}
+
+// Puts every side trip back where it was taken, which gives the original list.
+pub fn Trail.restore<T: Copy>(self) -> List<T> {
+  var items = List<T>()
+  for line in @outline() {
+    if line.step is :visit(visit) { items.push(visit.item) }
+  }
+
+  items
+}
+
+fn Step.item<T: Copy>(self) -> T? {
+  if self is :visit(visit) { visit.item } else { none }
+}
+
+fn Step.start(self) -> Int {
+  match self {
+    :visit(visit) => visit.position
+    :side_trip(trip) => trip.start
+  }
+}
+
+fn Step.end(self) -> Int {
+  match self {
+    :visit(visit) => visit.position + 1
+    :side_trip(trip) => trip.end
+  }
+}
+
+// A loop that hasn't closed yet. Its steps are those from first_step on.
+type OpenLoop { left_at: Size, first_step: Size }
+
+// Adds the visits to a trail one by one, and folds each loop into a side trip as it closes.
+pub fn build<T: Copy>(visits: [T], marks: [Mark]) -> Trail<T> {
+  var steps = List<Step<T>>(), table = List<List<Step<T>>>(), open = List<OpenLoop>()
+  for position, mark in marks {
+    visit = Visit { item: visits[position], position }
+    if mark.fate is :joins_loop_before { steps.push(:visit(visit)) }
+    if mark.closes_loop {
+      closed = open.pop() else panic("a loop closes only after it opens")
+      fold(edit steps, edit table, closed, position)
+    }
+
+    if mark.fate is :stays { steps.push(:visit(visit)) }
+    if mark.opens_loop {
+      open.push(OpenLoop { left_at: position, first_step: steps.size })
+    }
+  }
+
+  Trail { steps, table }
+}
+
+// Moves a loop's steps to the table, and leaves a side trip in their place.
+fn fold<T>(
+  edit steps: List<Step<T>>,
+  edit table: List<List<Step<T>>>,
+  closed: OpenLoop,
+  back_at: Size,
+) {
+  erased = steps.split_off(closed.first_step)
+  start = erased[0].start()
+  end = erased[erased.size - 1].end()
+  steps.push(:side_trip(SideTrip { left_at: closed.left_at, back_at, start, end, row: table.size }))
+  table.push(erased)
+}

@@ -13,8 +13,21 @@ pub type Visit<T> = trail.Visit<T>
 pub type SideTrip = trail.SideTrip
 pub type Line<T> = trail.Line<T>
 
+// Forward erases each loop as it closes, and keeps the visit that arrived at a place. Backward
+// works from the end, and keeps the visit that left it for the last time.
+pub type Direction = forward | backward
+
 // Splits visits into a direct trail and side trips. Visits with equal keys are to the same place.
-pub fn erase_loops<T: Copy, K: Key + Copy>(visits: [T], key: fn(T) -> K) -> Trail<T> {
+pub fn erase_loops<T: Copy, K: Key + Copy>(
+  visits: [T],
+  key: fn(T) -> K,
+  direction: Direction = :forward,
+) -> Trail<T> {
   places = number_places(visits.map(key))
-  trail.build(visits, loops.mark_forward(places))
+  marks = match direction {
+    :forward => loops.mark_forward(places)
+    :backward => loops.mark_backward(places)
+  }
+
+  trail.build(visits, marks)
 }

@@ -1,6 +1,6 @@
 // A walk is written as words, such as "a b1 c b2". A word's first letter is its place.
-fn erased(walk: Str) -> Trail<Text> {
-  erase_loops(walk.words().map(word => Text(word)), word => word[0])
+fn erased(walk: Str, direction: Direction = :forward) -> Trail<Text> {
+  erase_loops(walk.words().map(word => Text(word)), word => word[0], direction: direction)
 }
 
 // Writes a trail with each side trip in brackets.
@@ -17,7 +17,7 @@ fn drawn_steps(found: Trail<Text>, steps: [Step<Text>]) -> Text {
 
 test "a walk without loops is left alone" {
   walk = each("", "a", "a b c")
-  expect drawn(erased(walk)) == walk
+  expect drawn(erased(walk, each(Direction.all))) == walk
 }
 
 test "a loop is erased along with the visit that closed it" {
@@ -43,6 +43,11 @@ expect drawn(erased("a a a b")) == "a [a] [a] b"
 // A place that was erased is new when it's next visited.
 expect drawn(erased("a b a c b d")) == "a [b a] c b d"
 
+// Working backward keeps the last visit to a place, and can find a different trail.
+expect drawn(erased("a b1 c b2 d", :backward)) == "a [b1 c] b2 d"
+expect drawn(erased("a b c d c b e", :backward)) == "a [b [c d] c] b e"
+expect drawn(erased("a b a c b d", :backward)) == "a [b a c] b d"
+
 test "the outline has each side trip just before its steps" {
   found = erased("a b c b a d")
   lines = found.outline().map(line => match line.step {
@@ -53,8 +58,11 @@ test "the outline has each side trip just before its steps" {
   expect lines.join(" ") == "0:a 0:trip 1:b 1:trip 2:c 2:b 1:a 0:d"
 }
 
-test "putting the side trips back gives the original list" (visits: List<u8>) {
-  expect erase_loops(visits, visit => visit % 5).restore() == visits
+test "putting the side trips back gives the original list" (
+  visits: List<u8>,
+  direction: Direction,
+) {
+  expect erase_loops(visits, visit => visit % 5, direction: direction).restore() == visits
 }
 
 test "visits and keys may be borrowed" {

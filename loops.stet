@@ -6,8 +6,8 @@
 // that fits inside those already open finds the same loops, and never has to undo anything.
 import ./places { next_visits }
 
-// A visit at the end of a loop either stays where it is, or is erased along with that loop.
-pub type Fate = stays | joins_loop_before
+// A visit at either end of a loop stays where it is, or is erased along with that loop.
+pub type Fate = stays | joins_loop_before | joins_loop_after
 
 // What happens at one visit. Its depth counts the loops that it lies strictly inside.
 pub data Mark { depth: Size, closes_loop: Bool, opens_loop: Bool, fate: Fate }
@@ -28,4 +28,22 @@ pub fn mark_forward(places: [Size]) -> List<Mark> {
   }
 
   marks
+}
+
+// Finds the loops as if time ran backward. The marks are still in the visits' order.
+pub fn mark_backward(places: [Size]) -> List<Mark> {
+  var marks = mark_forward(places.reversed())
+  marks.reverse()
+  for edit mark in marks { mark = mirrored(mark) }
+  marks
+}
+
+fn mirrored(mark: Mark) -> Mark {
+  fate: Fate = match mark.fate {
+    :stays => :stays
+    :joins_loop_before => :joins_loop_after
+    :joins_loop_after => :joins_loop_before
+  }
+
+  Mark { ..mark, closes_loop: mark.opens_loop, opens_loop: mark.closes_loop, fate }
 }

@@ -10,3 +10,9 @@ test "of two loops that cross, the one that opened first is erased" {
   expect marks.map(mark => mark.opens_loop) == [true, false, false, false]
   expect marks.map(mark => mark.fate) == [:stays, :stays, :joins_loop_before, :stays]
 }
+
+test "working backward, the loop that closed last is erased" {
+  marks = mark_backward([0, 1, 0, 1])
+  expect marks.map(mark => mark.closes_loop) == [false, false, false, true]
+  expect marks.map(mark => mark.fate) == [:stays, :joins_loop_after, :stays, :stays]
+}

@@ -98,6 +98,8 @@ pub fn build<T: Copy>(visits: [T], marks: [Mark]) -> Trail<T> {
     if mark.opens_loop {
       open.push(OpenLoop { left_at: position, first_step: steps.size })
     }
+
+    if mark.fate is :joins_loop_after { steps.push(:visit(visit)) }
   }
 
   Trail { steps, table }

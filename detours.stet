@@ -18,16 +18,22 @@ pub type Line<T> = trail.Line<T>
 pub type Direction = forward | backward
 
 // Splits visits into a direct trail and side trips. Visits with equal keys are to the same place.
+// A visit that is_essential stays on the direct trail, and no loop around it is erased.
 pub fn erase_loops<T: Copy, K: Key + Copy>(
   visits: [T],
   key: fn(T) -> K,
+  is_essential: fn(T) -> Bool = never_essential,
   direction: Direction = :forward,
 ) -> Trail<T> {
   places = number_places(visits.map(key))
+  essential = visits.map(is_essential)
   marks = match direction {
-    :forward => loops.mark_forward(places)
-    :backward => loops.mark_backward(places)
+    :forward => loops.mark_forward(places, essential)
+    :backward => loops.mark_backward(places, essential)
   }
 
   trail.build(visits, marks)
 }
+
+// The default for is_essential.
+pub fn never_essential<T>(_visit: T) -> Bool { false }

@@ -1,6 +1,8 @@
-// A walk is written as words, such as "a b1 c b2". A word's first letter is its place.
+// A walk is written as words, such as "a b1 c b2". A word's first letter is its place, and a *
+// marks it as essential.
 fn erased(walk: Str, direction: Direction = :forward) -> Trail<Text> {
-  erase_loops(walk.words().map(word => Text(word)), word => word[0], direction: direction)
+  words = walk.words().map(word => Text(word))
+  erase_loops(words, word => word[0], is_essential: word => word.has('*'), direction: direction)
 }
 
 // Writes a trail with each side trip in brackets.
@@ -47,6 +49,27 @@ expect drawn(erased("a b a c b d")) == "a [b a] c b d"
 expect drawn(erased("a b1 c b2 d", :backward)) == "a [b1 c] b2 d"
 expect drawn(erased("a b c d c b e", :backward)) == "a [b [c d] c] b e"
 expect drawn(erased("a b a c b d", :backward)) == "a [b a c] b d"
+
+test "a loop around an essential visit is kept" {
+  expect drawn(erased("a b c* b d", each(Direction.all))) == "a b c* b d"
+}
+
+// The loops on either side of an essential visit are still erased.
+expect drawn(erased("a b x b c* y c b z b")) == "a b [x b] c* [y c] b [z b]"
+
+test "an essential visit takes the place of the others that its loops link" {
+  direction = each(Direction.all)
+  expect drawn(erased("a b c b* d", direction)) == "a [b c] b* d"
+  expect drawn(erased("a b* c b d", direction)) == "a b* [c b] d"
+  expect drawn(erased("b c b d b* e b", direction)) == "[b c] [b d] b* [e b]"
+}
+
+test "two essential visits to a place both stay, and what's between them is erased" {
+  direction = each(Direction.all)
+  expect drawn(erased("a b* c b* d", direction)) == "a b* [c] b* d"
+  expect drawn(erased("b* b*", direction)) == "b* b*"
+  expect drawn(erased("b* b b*", direction)) == "b* [b] b*"
+}
 
 test "the outline has each side trip just before its steps" {
   found = erased("a b c b a d")

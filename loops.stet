@@ -12,17 +12,22 @@ pub type Fate = stays | joins_loop_before | joins_loop_after
 // What happens at one visit. Its depth counts the loops that it lies strictly inside.
 pub data Mark { depth: Size, closes_loop: Bool, opens_loop: Bool, fate: Fate }
 
-pub fn mark_forward(places: [Size]) -> List<Mark> {
+pub fn mark_forward(places: [Size], essential: [Bool]) -> List<Mark> {
   next = next_visits(places)
 
   // These are the positions at which the open loops will close, with the innermost last.
   var ends = List<Size>(), marks = List<Mark>()
-  for position in 0..places.size {
+  var next_essential = first_essential(essential, 0)
+  for position, place in places {
+    if essential[position] { next_essential = first_essential(essential, position + 1) }
+
     closes_loop = ends.last() == position
     if closes_loop { _ = ends.pop() }
 
-    opens_loop = next[position] < (ends.last() else places.size)
-    fate: Fate = if closes_loop { :joins_loop_before } else { :stays }
+    // A loop may end at an essential visit, but not pass over one.
+    opens_loop = next[position] < (ends.last() else min(next_essential + 1, places.size))
+    returns_as_essential = ends.is_empty() and places.get(next_essential) == place
+    fate = fate_of(essential[position], returns_as_essential, closes_loop)
     marks.push(Mark { depth: ends.size, closes_loop, opens_loop, fate })
     if opens_loop { ends.push(next[position]) }
   }
@@ -30,9 +35,27 @@ pub fn mark_forward(places: [Size]) -> List<Mark> {
   marks
 }
 
+// Of the visits to a place that loops link together, the first stays. But if some are essential,
+// only those do, since keeping another would repeat the place for no reason.
+table fate_of(is_essential: Bool, returns_as_essential: Bool, closes_loop: Bool) -> Fate {
+  true | _    | _    => :stays
+  _    | true | _    => :joins_loop_after
+  _    | _    | true => :joins_loop_before
+  _    | _    | _    => :stays
+}
+
+// Returns the position of the first essential visit at or after start, or else the list's size.
+fn first_essential(essential: [Bool], start: Size) -> Size {
+  for position in start..essential.size {
+    if essential[position] { return position }
+  }
+
+  essential.size
+}
+
 // Finds the loops as if time ran backward. The marks are still in the visits' order.
-pub fn mark_backward(places: [Size]) -> List<Mark> {
-  var marks = mark_forward(places.reversed())
+pub fn mark_backward(places: [Size], essential: [Bool]) -> List<Mark> {
+  var marks = mark_forward(places.reversed(), essential.reversed())
   marks.reverse()
   for edit mark in marks { mark = mirrored(mark) }
   marks

@@ -112,6 +112,9 @@ fn fold<T>(
   closed: OpenLoop,
   back_at: Size,
 ) {
+  // A loop has nothing to erase if it's between adjacent visits, and neither of them joins it.
+  if closed.first_step == steps.size { return }
+
   erased = steps.split_off(closed.first_step)
   start = erased[0].start()
   end = erased[erased.size - 1].end()

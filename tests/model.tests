@@ -2,7 +2,7 @@
 import detours { Direction, Step, Trail }
 
 type Place = home | search | faq | contact  // With only four, most walks have loops.
-data Page { place: Place }
+data Page { place: Place, is_essential: Bool }
 
 // A trail is compared as positions in the original list, with brackets around each side trip.
 type Token = open | visit(Int) | close
@@ -10,22 +10,42 @@ type Token = open | visit(Int) | close
 // A place on the model's trail, with each visit to it and what happened between those.
 data Stop { place: Place, visits: List<Int>, between: List<List<Token>> }
 
-fn stop_tokens(stop: Stop) -> List<Token> {
-  var tokens: List<Token> = [:visit(stop.visits[0])]
-  for i, inside in stop.between {
-    tokens.push(:open)
-    tokens.extend(inside)
-    tokens.extend([:visit(stop.visits[i + 1]), :close])
+// The stop keeps its essential visits, or else its first. A visit that comes before one that's kept
+// joins the loop that it starts, and any other joins the loop that it ends.
+fn stop_tokens(walk: [Page], stop: Stop) -> List<Token> {
+  last_kept = stop.visits.find_last_where(position => walk[position].is_essential) else 0
+  var tokens = List<Token>()
+  for i, position in stop.visits {
+    var erased = List<Token>()
+    if i == last_kept or walk[position].is_essential {
+      tokens.push(:visit(position))
+    } else if i < last_kept {
+      erased.push(:visit(position))
+    }
+
+    inside = stop.between.get(i) else break
+    erased.extend(inside)
+    if i >= last_kept { erased.push(:visit(stop.visits[i + 1])) }
+    if not erased.is_empty() {
+      tokens.push(:open)
+      tokens.append(erased)
+      tokens.push(:close)
+    }
   }
 
   tokens
 }
 
+fn holds_essential(walk: [Page], stop: Stop) -> Bool {
+  stop.visits.any(position => walk[position].is_essential)
+}
+
 fn model_forward(walk: [Page]) -> List<Token> {
   var stops = List<Stop>()
   for position, page in walk {
-    if stops.find_last_where(stop => stop.place == page.place) is some(at) {
-      inside = stops.split_off(at + 1).flat_map(stop_tokens)
+    earlier = stops.find_last_where(stop => stop.place == page.place)
+    if earlier is some(at) and not stops[at + 1..].any(stop => holds_essential(walk, stop)) {
+      inside = stops.split_off(at + 1).flat_map(stop => stop_tokens(walk, stop))
       stops[at].between.push(inside)
       stops[at].visits.push(position)
     } else {
@@ -33,7 +53,7 @@ fn model_forward(walk: [Page]) -> List<Token> {
     }
   }
 
-  stops.flat_map(stop_tokens)
+  stops.flat_map(stop => stop_tokens(walk, stop))
 }
 
 fn model(walk: [Page], direction: Direction) -> List<Token> {
@@ -62,7 +82,12 @@ fn tokens_of(found: Trail<Page>, steps: [Step<Page>]) -> List<Token> {
 }
 
 fn check_walk(walk: [Page], direction: Direction) {
-  found = detours.erase_loops(walk, page => page.place, direction: direction)
+  found = detours.erase_loops(
+    walk,
+    page => page.place,
+    is_essential: page => page.is_essential,
+    direction: direction,
+  )
   expect tokens_of(found, found.steps) == model(walk, direction)
   expect found.restore() == walk
 }
@@ -71,9 +96,23 @@ test "any walk agrees with the model" (walk: List<Page>, direction: Direction) {
   check_walk(walk, direction)
 }
 
+fn numbered_walk(size: Size, places: Int, essentials: Int) -> List<Page> {
+  List.filled_by(size, i => Page {
+    place: Place.all[places / 4.pow(i) % 4],
+    is_essential: essentials / 2.pow(i) % 2 == 1,
+  })
+}
+
 test "every walk of seven visits agrees with the model" {
   direction = each(Direction.all)
-  for code in 0..4.pow(7) {
-    check_walk(List.filled_by(7, i => Page { place: Place.all[code / 4.pow(i) % 4] }), direction)
+  for places in 0..4.pow(7) { check_walk(numbered_walk(7, places, 0), direction) }
+}
+
+test "every choice of essential visits among six agrees with the model" {
+  direction = each(Direction.all)
+
+  // Places are interchangeable, so the last visit can always be to the first of them.
+  for places in 0..4.pow(5) {
+    for essentials in 0..2.pow(6) { check_walk(numbered_walk(6, places, essentials), direction) }
   }
 }

@@ -12,6 +12,7 @@ pub type Step<T> = trail.Step<T>
 pub type Visit<T> = trail.Visit<T>
 pub type SideTrip = trail.SideTrip
 pub type Line<T> = trail.Line<T>
+pub type CostOverflow = trail.CostOverflow
 
 // Forward erases each loop as it closes, and keeps the visit that arrived at a place. Backward
 // works from the end, and keeps the visit that left it for the last time.
@@ -22,9 +23,10 @@ pub type Direction = forward | backward
 pub fn erase_loops<T: Copy, K: Key + Copy>(
   visits: [T],
   key: fn(T) -> K,
+  cost: fn(T) -> Int = unit_cost,
   is_essential: fn(T) -> Bool = never_essential,
   direction: Direction = :forward,
-) -> Trail<T> {
+) -> Trail<T> fails CostOverflow {
   places = number_places(visits.map(key))
   essential = visits.map(is_essential)
   marks = match direction {
@@ -32,8 +34,11 @@ pub fn erase_loops<T: Copy, K: Key + Copy>(
     :backward => loops.mark_backward(places, essential)
   }
 
-  trail.build(visits, marks)
+  trail.build(visits, visits.map(cost), marks)
 }
+
+// The default for cost, with which a cost is a count of visits.
+pub fn unit_cost<T>(_visit: T) -> Int { 1 }
 
 // The default for is_essential.
 pub fn never_essential<T>(_visit: T) -> Bool { false }

@@ -93,3 +93,42 @@ test "visits and keys may be borrowed" {
   expect found.direct() == ["/", "/faq?q=1"]
   expect found.restore() == ["/", "/faq?q=1", "/mail", "/faq?q=2"]
 }
+
+fn costed(visits: [(Char, Int)], direction: Direction = :forward) -> Trail<(Char, Int)> {
+  erase_loops(visits, visit => visit.0, visit => visit.1, direction: direction)
+}
+
+const tour: List<(Char, Int)> = [('a', 1), ('b', 2), ('c', 4), ('b', 8), ('a', 16), ('d', 32)]
+
+test "a side trip costs what it erased" {
+  found = costed(tour)
+  expect (found.direct_cost, found.total_cost) == (33, 63)
+  expect found.detours().map(trip => trip.cost) == [30]
+  expect found.side_trips().map(trip => (trip.cost, trip.own_cost)) == [(30, 18), (12, 12)]
+}
+
+test "working backward, a side trip pays for the visit that set out" {
+  found = costed(tour, :backward)
+  expect (found.direct_cost, found.total_cost) == (48, 63)
+  expect found.side_trips().map(trip => (trip.cost, trip.own_cost)) == [(15, 9), (6, 6)]
+}
+
+test "without costs, each visit counts as one" {
+  found = erased("a b c b d")
+  expect (found.direct_cost, found.detours()[0].cost, found.total_cost) == (3, 2, 5)
+}
+
+test "a total that doesn't fit is refused" {
+  most = Int.max_value()
+  expect costed([('a', most), ('b', 1)]) fails CostOverflow {}
+  expect costed([('a', Int.min_value()), ('b', -1)]) fails CostOverflow {}
+
+  // Here the grand total fits, but that of the detour or of the direct trail doesn't.
+  expect costed([('a', -5), ('b', most), ('a', 1)]) fails CostOverflow {}
+  expect costed([('a', most), ('a', -5), ('b', 1)]) fails CostOverflow {}
+}
+
+test "a total that fits is accepted, whatever the sums on the way to it" {
+  most = Int.max_value()
+  expect costed([('a', most), ('b', most), ('c', -most)]).total_cost == most
+}

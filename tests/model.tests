@@ -2,7 +2,7 @@
 import detours { Direction, Step, Trail }
 
 type Place = home | search | faq | contact  // With only four, most walks have loops.
-data Page { place: Place, is_essential: Bool }
+data Page { place: Place, is_essential: Bool, cost: i32 }
 
 // A trail is compared as positions in the original list, with brackets around each side trip.
 type Token = open | visit(Int) | close
@@ -81,15 +81,28 @@ fn tokens_of(found: Trail<Page>, steps: [Step<Page>]) -> List<Token> {
   tokens
 }
 
+fn check_costs(walk: [Page], found: Trail<Page>) {
+  total = walk.sum(page => Int(page.cost))
+  expect found.total_cost == total
+  expect found.direct_cost == found.direct().sum(page => Int(page.cost))
+  expect found.direct_cost + found.detours().sum(trip => trip.cost) == total
+  expect found.direct_cost + found.side_trips().sum(trip => trip.own_cost) == total
+  for trip in found.side_trips() {
+    expect trip.cost == walk[trip.start..trip.end].sum(page => Int(page.cost))
+  }
+}
+
 fn check_walk(walk: [Page], direction: Direction) {
   found = detours.erase_loops(
     walk,
     page => page.place,
+    cost: page => page.cost,
     is_essential: page => page.is_essential,
     direction: direction,
   )
   expect tokens_of(found, found.steps) == model(walk, direction)
   expect found.restore() == walk
+  check_costs(walk, found)
 }
 
 test "any walk agrees with the model" (walk: List<Page>, direction: Direction) {
@@ -100,6 +113,7 @@ fn numbered_walk(size: Size, places: Int, essentials: Int) -> List<Page> {
   List.filled_by(size, i => Page {
     place: Place.all[places / 4.pow(i) % 4],
     is_essential: essentials / 2.pow(i) % 2 == 1,
+    cost: i32(10.pow(i)),
   })
 }
 

@@ -3,6 +3,7 @@
 
 pub module
 
+import ./dead_ends { find_dead_ends }
 import ./loops
 import ./places { number_places }
 import ./trail
@@ -34,7 +35,7 @@ pub fn erase_loops<T: Copy, K: Key + Copy>(
     :backward => loops.mark_backward(places, essential)
   }
 
-  trail.build(visits, visits.map(cost), marks)
+  trail.build(visits, visits.map(cost), find_dead_ends(places, marks), marks)
 }
 
 // The default for cost, with which a cost is a count of visits.

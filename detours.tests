@@ -71,6 +71,24 @@ test "two essential visits to a place both stay, and what's between them is eras
   expect drawn(erased("b* b b*", direction)) == "b* [b] b*"
 }
 
+test "a dead end is where the visitor turned back" {
+  direction = each(Direction.all)
+  expect erased("a b c d c b e", direction).dead_ends() == ["d"]
+  expect erased("a b c d b e", direction).dead_ends() == ["d"]
+  expect erased("a b c d c e b", direction).dead_ends() == ["d", "e"]
+  expect erased("a b c b d b*", direction).dead_ends() == ["c", "d"]
+}
+
+test "reloading a page neither makes a dead end nor hides one" {
+  direction = each(Direction.all)
+  expect erased("a b b c", direction).dead_ends().is_empty()
+  expect erased("a b c c c b", direction).dead_ends() == ["c"]
+  expect erased("a b c b b a", direction).dead_ends() == ["c"]
+}
+
+// An essential visit isn't a dead end, even if the visitor turned back there.
+expect erased("a b* a").dead_ends().is_empty()
+
 test "the outline has each side trip just before its steps" {
   found = erased("a b c b a d")
   lines = found.outline().map(line => match line.step {

@@ -5,7 +5,7 @@
 import ./loops { Mark }
 
 // One of the caller's visits, with its position in the original list and its cost.
-pub data Visit<T> { item: T, position: Size, cost: Int }
+pub data Visit<T> { item: T, position: Size, cost: Int, is_dead_end: Bool }
 
 // An erased loop. The visitor left a place at the position left_at, and was next there at back_at.
 // The visits at start..end were erased, counting those of the side trips nested in this one.
@@ -71,6 +71,16 @@ pub fn Trail.outline(self) -> List<Line<T>> {
   lines
 }
 
+// Returns the visits at which the visitor gave up and turned back, in the order they happened.
+pub fn Trail.dead_ends<T: Copy>(self) -> List<T> {
+  var items = List<T>()
+  for line in @outline() {
+    if line.step is :visit(visit) and visit.is_dead_end { items.push(visit.item) }
+  }
+
+  items
+}
+
 // Puts every side trip back where it was taken, which gives the original list.
 pub fn Trail.restore<T: Copy>(self) -> List<T> {
   var items = List<T>()
@@ -118,10 +128,16 @@ fn Step.end(self) -> Int {
 type OpenLoop { left_at: Size, first_step: Size }
 
 // Adds the visits to a trail one by one, and folds each loop into a side trip as it closes.
-pub fn build<T: Copy>(visits: [T], costs: [Int], marks: [Mark]) -> Trail<T> {
+pub fn build<T: Copy>(visits: [T], costs: [Int], dead_ends: [Bool], marks: [Mark]) -> Trail<T> {
   var steps = List<Step<T>>(), table = List<List<Step<T>>>(), open = List<OpenLoop>()
   for position, mark in marks {
-    visit = Visit { item: visits[position], position, cost: costs[position] }
+    visit = Visit {
+      item: visits[position],
+      position,
+      cost: costs[position],
+      is_dead_end: dead_ends[position],
+    }
+
     if mark.fate is :joins_loop_before { steps.push(:visit(visit)) }
     if mark.closes_loop {
       closed = open.pop() else panic("a loop closes only after it opens")

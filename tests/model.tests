@@ -5,10 +5,10 @@ type Place = home | search | faq | contact  // With only four, most walks have l
 data Page { place: Place, is_essential: Bool, cost: i32 }
 
 // A trail is compared as positions in the original list, with brackets around each side trip.
-type Token = open | visit(Int) | close
+type Token = open | visit(Int) | dead_end(Int) | close
 
 // A place on the model's trail, with each visit to it and what happened between those.
-data Stop { place: Place, visits: List<Int>, between: List<List<Token>> }
+data Stop { place: Place, visits: List<Int>, between: List<List<Token>>, is_dead_end: Bool = false }
 
 // The stop keeps its essential visits, or else its first. A visit that comes before one that's kept
 // joins the loop that it starts, and any other joins the loop that it ends.
@@ -18,7 +18,7 @@ fn stop_tokens(walk: [Page], stop: Stop) -> List<Token> {
   for i, position in stop.visits {
     var erased = List<Token>()
     if i == last_kept or walk[position].is_essential {
-      tokens.push(:visit(position))
+      tokens.push(if stop.is_dead_end { :dead_end(position) } else { :visit(position) })
     } else if i < last_kept {
       erased.push(:visit(position))
     }
@@ -40,12 +40,22 @@ fn holds_essential(walk: [Page], stop: Stop) -> Bool {
   stop.visits.any(position => walk[position].is_essential)
 }
 
-fn model_forward(walk: [Page]) -> List<Token> {
+// The last stop of a loop is a dead end, unless the visitor also went somewhere else from it.
+fn loop_tokens(walk: [Page], take stops: List<Stop>, direction: Direction) -> List<Token> {
+  if edit stops.get(if direction is :forward { stops.size - 1 } else { 0 }) is some(last) {
+    last.is_dead_end = last.between.all(inside => inside.is_empty())
+  }
+
+  stops.flat_map(stop => stop_tokens(walk, stop))
+}
+
+// The walk has already been reversed if the direction is backward.
+fn erase_in_order(walk: [Page], direction: Direction) -> List<Token> {
   var stops = List<Stop>()
   for position, page in walk {
     earlier = stops.find_last_where(stop => stop.place == page.place)
     if earlier is some(at) and not stops[at + 1..].any(stop => holds_essential(walk, stop)) {
-      inside = stops.split_off(at + 1).flat_map(stop => stop_tokens(walk, stop))
+      inside = loop_tokens(walk, stops.split_off(at + 1), direction)
       stops[at].between.push(inside)
       stops[at].visits.push(position)
     } else {
@@ -57,10 +67,11 @@ fn model_forward(walk: [Page]) -> List<Token> {
 }
 
 fn model(walk: [Page], direction: Direction) -> List<Token> {
-  if direction is :forward { return model_forward(walk) }
-  model_forward(walk.reversed()).reversed().map(token => match token {
+  if direction is :forward { return erase_in_order(walk, direction) }
+  erase_in_order(walk.reversed(), direction).reversed().map(token => match token {
     :open => Token.close
     :visit(position) => Token.visit(walk.size - 1 - position)
+    :dead_end(position) => Token.dead_end(walk.size - 1 - position)
     :close => Token.open
   })
 }
@@ -69,6 +80,7 @@ fn tokens_of(found: Trail<Page>, steps: [Step<Page>]) -> List<Token> {
   var tokens = List<Token>()
   for step in steps {
     match step {
+      :visit(visit) if visit.is_dead_end => tokens.push(:dead_end(visit.position))
       :visit(visit) => tokens.push(:visit(visit.position))
       :side_trip(trip) => {
         tokens.push(:open)
@@ -100,7 +112,14 @@ fn check_walk(walk: [Page], direction: Direction) {
     is_essential: page => page.is_essential,
     direction: direction,
   )
-  expect tokens_of(found, found.steps) == model(walk, direction)
+  expected = model(walk, direction)
+  expect tokens_of(found, found.steps) == expected
+  expect found.dead_ends() == expected.filter_map(token => if token is :dead_end(position) {
+    walk[position]
+  } else {
+    none
+  })
+
   expect found.restore() == walk
   check_costs(walk, found)
 }

@@ -4,7 +4,8 @@
 // and then only one of them can be erased. Erasing each loop as it closes always favors the one
 // that opened first, since closing it erases the other's start. So one pass that opens every loop
 // that fits inside those already open finds the same loops, and never has to undo anything.
-import ./places { next_visits }
+import ./places { are_numbered, next_visits }
+import ./rules { is_direct_trail, is_needed, may_follow, holds_in_reverse }
 
 // A visit at either end of a loop stays where it is, or is erased along with that loop.
 pub type Fate = stays | joins_loop_before | joins_loop_after
@@ -12,13 +13,105 @@ pub type Fate = stays | joins_loop_before | joins_loop_after
 // What happens at one visit. Its depth counts the loops that it lies strictly inside.
 pub data Mark { depth: Size, closes_loop: Bool, opens_loop: Bool, fate: Fate }
 
+pub spec fn Mark.is_direct(self) -> Bool { @depth == 0 and @fate is :stays }
+
+// How many loops are open just before the visit, and just after it.
+pub spec fn Mark.open_before(self) -> Int {
+  @depth + if @closes_loop { 1 } else { 0 }
+}
+
+pub spec fn Mark.open_after(self) -> Int {
+  @depth + if @opens_loop { 1 } else { 0 }
+}
+
+// Whether the loops pair up like brackets, and each visit joins only a loop that's there.
+pub spec fn are_balanced(marks: [Mark]) -> Bool {
+  every i, mark in marks {
+    mark.open_before() == (if i == 0 { 0 } else { marks[i - 1].open_after() })
+      and (i < marks.size - 1 or mark.open_after() == 0)
+      and (mark.closes_loop or mark.fate is not :joins_loop_before)
+      and (mark.opens_loop or mark.fate is not :joins_loop_after)
+  }
+}
+
+pub spec fn kept_by(marks: [Mark]) -> [Bool] { marks.map(mark => mark.is_direct()) }
+
 pub fn mark_forward(places: [Size], essential: [Bool]) -> List<Mark> {
+  proved require are_numbered(places) and essential.size == places.size
+
+  claim are_balanced(result)
+  claim is_direct_trail(places, essential, kept_by(result))
+
   next = next_visits(places)
 
   // These are the positions at which the open loops will close, with the innermost last.
   var ends = List<Size>(), marks = List<Mark>()
   var next_essential = first_essential(essential, 0)
+  spec var root = -1, last_kept = -1
   for position, place in places {
+    invariant marks.size == position
+    invariant position <= next_essential <= places.size
+    invariant next_essential == places.size or essential[next_essential]
+    invariant every k in position..next_essential { not essential[k] }
+    invariant every end in ends { position <= end < places.size and end <= next_essential }
+    invariant every b in 0..ends.size {
+      every a in 0..b { ends[a] > ends[b] }
+    }
+
+    invariant ends.size == if position == 0 { 0 } else { marks[position - 1].open_after() }
+    invariant every i, mark in marks {
+      mark.open_before() == (if i == 0 { 0 } else { marks[i - 1].open_after() })
+        and (mark.closes_loop or mark.fate is not :joins_loop_before)
+        and (mark.opens_loop or mark.fate is not :joins_loop_after)
+    }
+
+    invariant every i in 0..position {
+      if essential[i] { marks[i].is_direct() }
+    }
+
+    invariant -1 <= last_kept <= root < position
+    invariant if ends.is_empty() {
+      root == position - 1
+    } else {
+      root >= 0 and ends[0] == next[root]
+    }
+
+    invariant last_kept == -1 or marks[last_kept].is_direct()
+    invariant every k in last_kept + 1..position { not marks[k].is_direct() }
+    invariant root == last_kept or may_follow(places, last_kept, root)
+    invariant position == 0
+      or (last_kept >= 0 and places[last_kept] == places[root])
+      or (not ends.is_empty()
+        and next_essential < places.size
+        and places[next_essential] == places[root])
+    invariant every j in 0..position {
+      every i in -1..j {
+        if (i == -1 or marks[i].is_direct())
+            and marks[j].is_direct()
+            and (every k in i + 1..j { not marks[k].is_direct() }) {
+          may_follow(places, i, j)
+        }
+      }
+    }
+
+    invariant every j in 0..position {
+      every i in 0..j {
+        if marks[i].is_direct() and marks[j].is_direct() and places[i] == places[j] {
+          is_needed(essential, i, j)
+        }
+      }
+    }
+
+    invariant every i in 0..position {
+      every j in position..min(next_essential + 1, places.size) {
+        if marks[i].is_direct()
+            and places[i] == places[j]
+            and (every k in i + 1..position { not essential[k] }) {
+          not ends.is_empty() and places[root] == places[i] and (essential[i] or not essential[j])
+        }
+      }
+    }
+
     if essential[position] { next_essential = first_essential(essential, position + 1) }
 
     closes_loop = ends.last() == position
@@ -29,6 +122,8 @@ pub fn mark_forward(places: [Size], essential: [Bool]) -> List<Mark> {
     returns_as_essential = ends.is_empty() and places.get(next_essential) == place
     fate = fate_of(essential[position], returns_as_essential, closes_loop)
     marks.push(Mark { depth: ends.size, closes_loop, opens_loop, fate })
+    spec root = if ends.is_empty() { position } else { root }
+    spec last_kept = if marks[position].is_direct() { position } else { last_kept }
     if opens_loop { ends.push(next[position]) }
   }
 
@@ -46,6 +141,11 @@ table fate_of(is_essential: Bool, returns_as_essential: Bool, closes_loop: Bool)
 
 // Returns the position of the first essential visit at or after start, or else the list's size.
 fn first_essential(essential: [Bool], start: Size) -> Size {
+  require start <= essential.size
+
+  claim start <= result <= essential.size and (result == essential.size or essential[result])
+  claim every position in start..result { not essential[position] }
+
   for position in start..essential.size {
     if essential[position] { return position }
   }
@@ -55,9 +155,16 @@ fn first_essential(essential: [Bool], start: Size) -> Size {
 
 // Finds the loops as if time ran backward. The marks are still in the visits' order.
 pub fn mark_backward(places: [Size], essential: [Bool]) -> List<Mark> {
+  proved require are_numbered(places) and essential.size == places.size
+
+  claim are_balanced(result)
+  claim is_direct_trail(places, essential, kept_by(result))
+
   var marks = mark_forward(places.reversed(), essential.reversed())
+  spec reversed_kept = kept_by(marks)
   marks.reverse()
   for edit mark in marks { mark = mirrored(mark) }
+  proof holds_in_reverse(places, essential, kept_by(marks), reversed_kept)
   marks
 }
 

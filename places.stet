@@ -1,21 +1,55 @@
 // Numbers the places in a list of visits, so that later passes needn't hash or compare keys.
 
-// Returns a number for each key. Equal keys get the same number, and each is less than keys.size.
+// Returns a number for each key, which is the position at which it first appears.
 pub fn number_places<K: Key + Copy>(keys: [K]) -> List<Size> {
+  claim result.size == keys.size and are_numbered(result)
+  claim every i in 0..keys.size {
+    every j in 0..keys.size { (result[i] == result[j]) == (keys[i] == keys[j]) }
+  }
+
   var numbers = Map<K, Size>(), places = List<Size>()
-  for position, key in keys { places.push(numbers.get_or_insert(key, position)) }
+  for position, key in keys {
+    invariant places.size == position
+    invariant every seen, first in numbers { first < position and keys[first] == seen }
+    invariant every i in 0..position { numbers.get(keys[i]) == places[i] }
+
+    places.push(numbers.get_or_insert(key, position))
+  }
+
   places
+}
+
+pub spec fn are_numbered(places: [Size]) -> Bool {
+  every place in places { place < places.size }
 }
 
 // For each visit, returns the position of the next one to the same place, or places.size if the
 // visitor never came back.
 pub fn next_visits(places: [Size]) -> List<Size> {
+  proved require are_numbered(places)
+
+  claim result.size == places.size
+  claim every i in 0..places.size { is_first_visit(places, places[i], i + 1, result[i]) }
+
   var upcoming = List<Size>.filled(places.size, places.size)
   var next = List<Size>.filled(places.size, places.size)
   for position, place in reverse places {
+    invariant every other in 0..places.size {
+      is_first_visit(places, other, position, upcoming[other])
+    }
+
+    invariant every i in position..places.size { is_first_visit(places, places[i], i + 1, next[i]) }
+
     next[position] = upcoming[place]
     upcoming[place] = position
   }
 
   next
+}
+
+// Whether found is the first visit to place at or after start, or places.size if there's none.
+pub spec fn is_first_visit(places: [Size], place: Int, start: Int, found: Int) -> Bool {
+  0 <= start <= found <= places.size
+    and (found == places.size or places[found] == place)
+    and every i in start..found { places[i] != place }
 }

@@ -1,0 +1,90 @@
+// What it means for some of a walk's visits to be its direct trail. These definitions are only for
+// claims, and say nothing about how a trail is found.
+//
+// The lists have an item for each visit. They give its place, whether it's essential, and whether
+// it's kept on the direct trail.
+
+pub spec fn is_direct_trail<P: Exact + Equal>(
+  places: [P],
+  essential: [Bool],
+  kept: [Bool],
+) -> Bool {
+  essential.size == places.size
+    and kept.size == places.size
+    and keeps_essentials(essential, kept)
+    and repeats_only_for_essentials(places, essential, kept)
+    and follows_the_walk(places, kept)
+}
+
+pub spec fn keeps_essentials(essential: [Bool], kept: [Bool]) -> Bool {
+  kept.size <= essential.size and every i in 0..kept.size {
+    if essential[i] { kept[i] }
+  }
+}
+
+// If a place is kept twice, then erasing the loop from either end would lose an essential visit.
+pub spec fn repeats_only_for_essentials<P: Exact + Equal>(
+  places: [P],
+  essential: [Bool],
+  kept: [Bool],
+) -> Bool {
+  kept.size <= places.size and kept.size <= essential.size and every j in 0..kept.size {
+    every i in 0..j {
+      if kept[i] and kept[j] and places[i] == places[j] { is_needed(essential, i, j) }
+    }
+  }
+}
+
+pub spec fn is_needed(essential: [Bool], i: Int, j: Int) -> Bool {
+  0 <= i < j < essential.size
+    and ((essential[i] and essential[j]) or any k in i + 1..j { essential[k] })
+}
+
+pub spec fn follows_the_walk<P: Exact + Equal>(places: [P], kept: [Bool]) -> Bool {
+  every j in 0..=places.size {
+    every i in -1..j {
+      if are_neighbors(kept, i, j) { may_follow(places, i, j) }
+    }
+  }
+}
+
+// Whether j comes right after i on the trail. Here -1 stands for its start and kept.size its end.
+pub spec fn are_neighbors(kept: [Bool], i: Int, j: Int) -> Bool {
+  -1 <= i < j <= kept.size
+    and (i == -1 or kept[i])
+    and (j == kept.size or kept[j])
+    and every k in i + 1..j { not kept[k] }
+}
+
+// The trail starts and ends where the walk did, and only changes place by one of the walk's steps.
+pub spec fn may_follow<P: Exact + Equal>(places: [P], i: Int, j: Int) -> Bool {
+  if not -1 <= i < j <= places.size { return false }
+  if i == -1 and j == places.size { return places.size == 0 }
+  if i == -1 { return places[j] == places[0] }
+  if j == places.size { return places[i] == places[places.size - 1] }
+  places[i] == places[j] or any k in i..j { places[k] == places[i] and places[k + 1] == places[j] }
+}
+
+// The rules read the same in both directions.
+pub proof fn holds_in_reverse(
+  places: [Size],
+  essential: [Bool],
+  kept: [Bool],
+  reversed_kept: [Bool],
+) {
+  require is_direct_trail(places.reversed(), essential.reversed(), reversed_kept)
+  require kept.size == reversed_kept.size
+  require every i in 0..kept.size { kept[i] == reversed_kept[kept.size - 1 - i] }
+
+  claim is_direct_trail(places, essential, kept)
+
+  last = places.size - 1
+  prove every j in 0..=places.size {
+    every i in -1..j {
+      if are_neighbors(kept, i, j) { may_follow(places, i, j) }
+    }
+  } by {
+    prove are_neighbors(reversed_kept, last - j, last - i)
+    prove may_follow(places.reversed(), last - j, last - i)
+  }
+}

@@ -5,6 +5,10 @@ import ./loops { Mark }
 // the next place they went to closed one. A run of visits to one place, as when a page is reloaded,
 // is one dead end, and the visit that stays stands for it.
 pub fn find_dead_ends(places: [Size], marks: [Mark]) -> List<Bool> {
+  proved require places.size == marks.size
+
+  claim result.size == places.size
+
   var is_dead_end = List.filled(places.size, false)
   var arrived_by_loop = false, staying: Size = 0
   for position, mark in marks {

@@ -28,6 +28,8 @@ pub fn erase_loops<T: Copy, K: Key + Copy>(
   is_essential: fn(T) -> Bool = never_essential,
   direction: Direction = :forward,
 ) -> Trail<T> fails CostOverflow {
+  claim if succeeds { identical(result.restore(), visits) }
+
   places = number_places(visits.map(key))
   essential = visits.map(is_essential)
   marks = match direction {

@@ -2,7 +2,9 @@
 //
 // Side trips can nest half as deep as the list is long. So a trail keeps their steps in one table,
 // and nothing here recurses, nor does copying, comparing or dropping a trail.
-import ./loops { Mark }
+part proofs/trail
+
+import ./loops { Mark, are_balanced }
 
 // One of the caller's visits, with its position in the original list and its cost.
 pub data Visit<T> { item: T, position: Size, cost: Int, is_dead_end: Bool }
@@ -32,7 +34,12 @@ pub type Trail<T> {
   pub readonly direct_cost: Int,
   pub readonly total_cost: Int,
   table: List<List<Step<T>>>,
+
+  // The list that the trail was made from, and each visit's cost. Only claims can read these.
+  pub readonly original: ProofOnly<List<T>>,
+  pub readonly costs: ProofOnly<List<Int>>,
 }
+  claim accounts_for(@steps, @table, @original, @costs, @original.size)
 
 // One of the totals that a trail reports is outside Int's range.
 pub data CostOverflow {}
@@ -59,15 +66,40 @@ pub fn Trail.steps_in(self, trip: SideTrip) -> [Step<T>] { @table[trip.row] }
 // Returns the steps at every depth in the order they began, so a side trip comes just before its
 // own steps.
 pub fn Trail.outline(self) -> List<Line<T>> {
-  var lines = List<Line<T>>(), waiting = List<Line<T>>()
-  for step in reverse @steps { waiting.push(Line { depth: 0, step }) }
+  claim identical(visits_on(result), @original)
+
+  var lines = List<Line<T>>(), waiting = lines_in_reverse(@steps, 0)
+  spec var done = 0
   while waiting.pop() is some(line) {
+    invariant 0 <= done <= @original.size and identical(visits_on(lines), @original[..done])
+    invariant done == if waiting.last() is some(top) { top.step.start() } else { @original.size }
+    invariant every i, entry in waiting {
+      is_true(entry.step, @table, @original, @costs)
+        and entry.depth + entry.step.rank() <= @table.size
+        and entry.step.end() == if i == 0 { @original.size } else { waiting[i - 1].step.start() }
+    }
+
+    decreases (@original.size - done, if waiting.last() is some(top) { top.step.rank() } else { 0 })
+
     lines.push(line)
     if line.step is :side_trip(trip) {
-      for step in reverse @steps_in(trip) { waiting.push(Line { depth: line.depth + 1, step }) }
+      waiting.append(lines_in_reverse(@steps_in(trip), line.depth + 1))
     }
+
+    spec done = if line.step is :visit(_) { done + 1 } else { done }
   }
 
+  lines
+}
+
+fn lines_in_reverse<T>(steps: [Step<T>], depth: Size) -> List<Line<T>> {
+  claim result.size == steps.size
+  claim every i, line in result {
+    line.depth == depth and identical(line.step, steps[steps.size - 1 - i])
+  }
+
+  var lines = List<Line<T>>()
+  for step in reverse steps { lines.push(Line { depth, step }) }
   lines
 }
 
@@ -83,6 +115,8 @@ pub fn Trail.dead_ends<T: Copy>(self) -> List<T> {
 
 // Puts every side trip back where it was taken, which gives the original list.
 pub fn Trail.restore<T: Copy>(self) -> List<T> {
+  claim identical(result, @original)
+
   var items = List<T>()
   for line in @outline() {
     if line.step is :visit(visit) { items.push(visit.item) }
@@ -127,10 +161,36 @@ fn Step.end(self) -> Int {
 // A loop that hasn't closed yet. Its steps are those from first_step on.
 type OpenLoop { left_at: Size, first_step: Size }
 
+// A trail that's being built.
+type Draft<T> {
+  steps: List<Step<T>>,
+  table: List<List<Step<T>>>,
+  items: ProofOnly<List<T>>,
+  costs: ProofOnly<List<Int>>,
+}
+
+spec fn Draft.reaches(self, end: Int) -> Bool { accounts_for(@steps, @table, @items, @costs, end) }
+
+spec fn Draft.end(self) -> Int {
+  if @steps.is_empty() { 0 } else { @steps[@steps.size - 1].end() }
+}
+
 // Adds the visits to a trail one by one, and folds each loop into a side trip as it closes.
 pub fn build<T: Copy>(visits: [T], costs: [Int], dead_ends: [Bool], marks: [Mark]) -> Trail<T> {
-  var steps = List<Step<T>>(), table = List<List<Step<T>>>(), open = List<OpenLoop>()
+  proved require visits.size == costs.size == dead_ends.size == marks.size and are_balanced(marks)
+
+  claim if succeeds { identical(result.original, visits) and result.costs == costs }
+
+  var draft = Draft<T> { steps: [], table: [], items: proof_only(visits), costs: proof_only(costs) }
+  var open = List<OpenLoop>()
   for position, mark in marks {
+    invariant identical(draft.items, visits) and draft.costs == costs and draft.reaches(position)
+    invariant open.size == if position == 0 { 0 } else { marks[position - 1].open_after() }
+    invariant every j, later in open {
+      later.first_step <= draft.steps.size
+        and every i in 0..j { open[i].first_step <= later.first_step }
+    }
+
     visit = Visit {
       item: visits[position],
       position,
@@ -138,54 +198,76 @@ pub fn build<T: Copy>(visits: [T], costs: [Int], dead_ends: [Bool], marks: [Mark
       is_dead_end: dead_ends[position],
     }
 
-    if mark.fate is :joins_loop_before { steps.push(:visit(visit)) }
-    if mark.closes_loop {
-      closed = open.pop() else panic("a loop closes only after it opens")
-      fold(edit steps, edit table, closed, position)
-    }
-
-    if mark.fate is :stays { steps.push(:visit(visit)) }
+    if mark.fate is :joins_loop_before { draft.add(visit) }
+    if mark.closes_loop { draft.fold(open.remove(open.size - 1), position) }
+    if mark.fate is :stays { draft.add(visit) }
     if mark.opens_loop {
-      open.push(OpenLoop { left_at: position, first_step: steps.size })
+      open.push(OpenLoop { left_at: position, first_step: draft.steps.size })
     }
 
-    if mark.fate is :joins_loop_after { steps.push(:visit(visit)) }
+    if mark.fate is :joins_loop_after { draft.add(visit) }
   }
 
-  (total_cost, direct_cost) = add_costs(steps)
-  Trail { steps, direct_cost, total_cost, table }
+  (total_cost, direct_cost) = add_costs(draft.steps)
+  Trail {
+    steps: draft.steps,
+    direct_cost,
+    total_cost,
+    table: draft.table,
+    original: draft.items,
+    costs: draft.costs,
+  }
+}
+
+fn Draft.add(edit self, take visit: Visit<T>) {
+  proved require @reaches(visit.position) and is_true(Step<T>.visit(visit), @table, @items, @costs)
+
+  claim @reaches(old visit.position + 1)
+  claim identical(@steps, old @steps + [Step<T>.visit(old visit)])
+
+  @steps.push(:visit(visit))
 }
 
 // Moves a loop's steps to the table, and leaves a side trip in their place.
-fn fold<T>(
-  edit steps: List<Step<T>>,
-  edit table: List<List<Step<T>>>,
-  closed: OpenLoop,
-  back_at: Size,
-) {
-  // A loop has nothing to erase if it's between adjacent visits, and neither of them joins it.
-  if closed.first_step == steps.size { return }
+fn Draft.fold(edit self, closed: OpenLoop, back_at: Size) {
+  proved require @reaches(@end()) and closed.first_step <= @steps.size
 
-  erased = steps.split_off(closed.first_step)
+  claim if succeeds {
+    @reaches((old self).end())
+      and closed.first_step <= @steps.size
+      and identical(@steps[..closed.first_step], (old @steps)[..closed.first_step])
+      and every step in @steps[closed.first_step..] { step is :side_trip(_) }
+  }
+
+  // A loop has nothing to erase if it's between adjacent visits, and neither of them joins it.
+  if closed.first_step == @steps.size { return }
+
+  erased = @steps.split_off(closed.first_step)
   start = erased[0].start()
   end = erased[erased.size - 1].end()
+  proof costs_match(erased, @table, @items, @costs, start, end)
   (cost, own_cost) = add_costs(erased)
-  steps.push(:side_trip(SideTrip {
+  row = @table.size
+  @steps.push(:side_trip(SideTrip {
     left_at: closed.left_at,
     back_at,
     start,
     end,
     cost,
     own_cost,
-    row: table.size,
+    row,
   }))
 
-  table.push(erased)
+  @table.push(erased)
 }
 
 // Returns the cost of all the steps, and that of the visits alone. Costs may be negative, so a sum
 // can leave Int's range and come back.
 fn add_costs<T>(steps: [Step<T>]) -> (Int, Int) {
+  claim if succeeds {
+    result.0 == steps.sum(step => step.cost()) and result.1 == steps.sum(step => step.visit_cost())
+  }
+
   all = Int.of(steps.sum(step => i128(step.cost()))) else fail CostOverflow {}
   visits = Int.of(steps.sum(step => i128(step.visit_cost()))) else fail CostOverflow {}
   (all, visits)

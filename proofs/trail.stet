@@ -1,0 +1,66 @@
+// What makes a trail a true account of its list, and the lemmas that its proofs need.
+part of trail
+
+// Whether the steps follow each other from start to end, with no gap and no overlap.
+spec fn covers<T>(steps: [Step<T>], start: Int, end: Int) -> Bool {
+  end == (if steps.is_empty() { start } else { steps[steps.size - 1].end() })
+    and every i, step in steps {
+      step.start() == if i == 0 { start } else { steps[i - 1].end() }
+    }
+}
+
+// Whether a step says what the list does about the positions that it covers.
+spec fn is_true<T>(step: Step<T>, table: [List<Step<T>>], items: [T], costs: [Int]) -> Bool {
+  if not (step.start() < step.end() <= items.size == costs.size) { return false }
+  match step {
+    :visit(visit) =>
+      identical(visit.item, items[visit.position]) and visit.cost == costs[visit.position]
+    :side_trip(trip) => trip.row < table.size
+      and covers(table[trip.row], trip.start, trip.end)
+      and trip.cost == costs[trip.start..trip.end].sum()
+  }
+}
+
+// A row only refers to earlier ones, so a step's rank falls on the way into a side trip.
+spec fn Step.rank(self) -> Int {
+  if self is :side_trip(trip) { trip.row + 1 } else { 0 }
+}
+
+// Whether the steps are a true account of the list up to end, at every depth.
+spec fn accounts_for<T>(
+  steps: [Step<T>],
+  table: [List<Step<T>>],
+  items: [T],
+  costs: [Int],
+  end: Int,
+) -> Bool {
+  0 <= end <= items.size == costs.size
+    and covers(steps, 0, end)
+    and (every step in steps { is_true(step, table, items, costs) })
+    and every row, inside in table {
+      every step in inside { is_true(step, table, items, costs) and step.rank() <= row }
+    }
+}
+
+spec fn visits_on<T>(lines: [Line<T>]) -> [T] {
+  lines.filter_map(line => if line.step is :visit(visit) { visit.item } else { none })
+}
+
+proof fn costs_match<T>(
+  steps: [Step<T>],
+  table: [List<Step<T>>],
+  items: [T],
+  costs: [Int],
+  start: Int,
+  end: Int,
+) {
+  require 0 <= start <= costs.size, covers(steps, start, end)
+  require every step in steps { is_true(step, table, items, costs) }
+
+  claim start <= end <= costs.size
+  claim steps.sum(step => step.cost()) == costs[start..end].sum()
+
+  if steps.last() is some(last) {
+    costs_match(steps[..steps.size - 1], table, items, costs, start, last.start())
+  }
+}

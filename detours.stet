@@ -6,6 +6,7 @@ pub module
 import ./dead_ends { find_dead_ends }
 import ./loops
 import ./places { number_places }
+import ./rules { is_affordable, is_direct_trail, selected }
 import ./trail
 
 pub type Trail<T> = trail.Trail<T>
@@ -29,6 +30,18 @@ pub fn erase_loops<T: Copy, K: Key + Copy>(
   direction: Direction = :forward,
 ) -> Trail<T> fails CostOverflow {
   claim if succeeds { identical(result.restore(), visits) }
+  claim if succeeds {
+    identical(result.direct(), selected(visits, result.kept))
+      and is_direct_trail(visits.map(key), visits.map(is_essential), result.kept)
+  }
+
+  claim if succeeds {
+    result.total_cost == visits.sum(cost)
+      and result.direct_cost == selected(visits.map(cost), result.kept).sum()
+      and result.direct_cost + result.detours().sum(trip => trip.cost) == result.total_cost
+  }
+
+  claim if is_affordable(visits.map(cost)) { succeeds }
 
   places = number_places(visits.map(key))
   essential = visits.map(is_essential)

@@ -88,3 +88,28 @@ pub proof fn holds_in_reverse(
     prove may_follow(places.reversed(), last - j, last - i)
   }
 }
+
+// The items that are kept, in order.
+pub spec fn selected<T: Exact>(items: [T], kept: [Bool]) -> [T] {
+  if kept.is_empty() or kept.size > items.size { return [] }
+  last = kept.size - 1
+  if kept[last] {
+    selected(items, kept[..last]) + [items[last]]
+  } else {
+    selected(items, kept[..last])
+  }
+}
+
+// With these costs, every total fits in an Int.
+pub spec fn is_affordable(costs: [Int]) -> Bool {
+  (every cost in costs { cost >= 0 }) and costs.sum() <= Int.max_value()
+}
+
+pub proof fn select_next<T: Exact>(items: [T], kept: [Bool], at: Int) {
+  require 0 <= at < kept.size <= items.size
+
+  claim identical(
+    selected(items, kept[..at + 1]),
+    selected(items, kept[..at]) + if kept[at] { [items[at]] } else { [] },
+  )
+}

@@ -4,7 +4,8 @@
 // and nothing here recurses, nor does copying, comparing or dropping a trail.
 part proofs/trail
 
-import ./loops { Mark, are_balanced }
+import ./loops { Mark, are_balanced, kept_by }
+import ./rules { is_affordable, select_next, selected }
 
 // One of the caller's visits, with its position in the original list and its cost.
 pub data Visit<T> { item: T, position: Size, cost: Int, is_dead_end: Bool }
@@ -35,11 +36,16 @@ pub type Trail<T> {
   pub readonly total_cost: Int,
   table: List<List<Step<T>>>,
 
-  // The list that the trail was made from, and each visit's cost. Only claims can read these.
+  // The list that the trail was made from, each visit's cost, and whether it's on the direct trail.
+  // Only claims can read these.
   pub readonly original: ProofOnly<List<T>>,
   pub readonly costs: ProofOnly<List<Int>>,
+  pub readonly kept: ProofOnly<List<Bool>>,
 }
   claim accounts_for(@steps, @table, @original, @costs, @original.size)
+  claim identical(visits_in(@steps), selected(@original, @kept))
+  claim @total_cost == @costs.sum() and @total_cost == cost_of(@steps)
+  claim @direct_cost == selected(@costs, @kept).sum() and @direct_cost == own_cost_of(@steps)
 
 // One of the totals that a trail reports is outside Int's range.
 pub data CostOverflow {}
@@ -49,11 +55,23 @@ CostOverflow is Shown {
 }
 
 // Returns the visits that weren't erased.
-pub fn Trail.direct<T: Copy>(self) -> List<T> { @steps.filter_map(step => step.item()) }
+pub fn Trail.direct<T: Copy>(self) -> List<T> {
+  claim identical(result, selected(@original, @kept))
+
+  @steps.filter_map(step => step.item())
+}
 
 // Returns the side trips that leave from the direct trail. Their costs and direct_cost add up to
 // total_cost.
-pub fn Trail.detours(self) -> List<SideTrip> { @steps.filter_map(step => step.trip()) }
+pub fn Trail.detours(self) -> List<SideTrip> {
+  claim @direct_cost + result.sum(trip => trip.cost) == @total_cost
+  claim every trip in result {
+    trip.start < trip.end <= @costs.size and trip.cost == @costs[trip.start..trip.end].sum()
+  }
+
+  proof costs_split(@steps)
+  @steps.filter_map(step => step.trip())
+}
 
 // Returns the side trips at every depth, in the order they began. Their own costs and direct_cost
 // add up to total_cost.
@@ -180,10 +198,15 @@ pub fn build<T: Copy>(visits: [T], costs: [Int], dead_ends: [Bool], marks: [Mark
   proved require visits.size == costs.size == dead_ends.size == marks.size and are_balanced(marks)
 
   claim if succeeds { identical(result.original, visits) and result.costs == costs }
+  claim if succeeds { result.kept == kept_by(marks) }
+  claim if is_affordable(costs) { succeeds }
 
   var draft = Draft<T> { steps: [], table: [], items: proof_only(visits), costs: proof_only(costs) }
   var open = List<OpenLoop>()
+  spec kept = kept_by(marks)
   for position, mark in marks {
+    spec settled = settled_steps(draft.steps, open)
+
     invariant identical(draft.items, visits) and draft.costs == costs and draft.reaches(position)
     invariant open.size == if position == 0 { 0 } else { marks[position - 1].open_after() }
     invariant every j, later in open {
@@ -191,6 +214,10 @@ pub fn build<T: Copy>(visits: [T], costs: [Int], dead_ends: [Bool], marks: [Mark
         and every i in 0..j { open[i].first_step <= later.first_step }
     }
 
+    invariant identical(visits_in(settled), selected(visits, kept[..position]))
+    invariant own_cost_of(settled) == selected(costs, kept[..position]).sum()
+
+    spec before = settled_steps(draft.steps, open)
     visit = Visit {
       item: visits[position],
       position,
@@ -200,14 +227,28 @@ pub fn build<T: Copy>(visits: [T], costs: [Int], dead_ends: [Bool], marks: [Mark
 
     if mark.fate is :joins_loop_before { draft.add(visit) }
     if mark.closes_loop { draft.fold(open.remove(open.size - 1), position) }
+    prove open.size == mark.depth
+    prove identical(visits_in(settled_steps(draft.steps, open)), visits_in(before))
+    prove own_cost_of(settled_steps(draft.steps, open)) == own_cost_of(before)
     if mark.fate is :stays { draft.add(visit) }
     if mark.opens_loop {
       open.push(OpenLoop { left_at: position, first_step: draft.steps.size })
     }
 
     if mark.fate is :joins_loop_after { draft.add(visit) }
+
+    spec now_settled = settled_steps(draft.steps, open)
+    prove identical(
+      visits_in(now_settled),
+      visits_in(before) + if kept[position] { [visits[position]] } else { [] },
+    )
+    prove own_cost_of(now_settled)
+      == own_cost_of(before) + if kept[position] { costs[position] } else { 0 }
+    proof select_next(visits, kept, position)
+    proof select_next(costs, kept, position)
   }
 
+  proof costs_match(draft.steps, draft.table, visits, costs, 0, visits.size)
   (total_cost, direct_cost) = add_costs(draft.steps)
   Trail {
     steps: draft.steps,
@@ -216,6 +257,7 @@ pub fn build<T: Copy>(visits: [T], costs: [Int], dead_ends: [Bool], marks: [Mark
     table: draft.table,
     original: draft.items,
     costs: draft.costs,
+    kept: proof_only(kept),
   }
 }
 
@@ -236,8 +278,11 @@ fn Draft.fold(edit self, closed: OpenLoop, back_at: Size) {
     @reaches((old self).end())
       and closed.first_step <= @steps.size
       and identical(@steps[..closed.first_step], (old @steps)[..closed.first_step])
-      and every step in @steps[closed.first_step..] { step is :side_trip(_) }
+      and identical(visits_in(@steps), visits_in((old @steps)[..closed.first_step]))
+      and own_cost_of(@steps) == own_cost_of((old @steps)[..closed.first_step])
   }
+
+  claim if is_affordable(old @costs) { succeeds }
 
   // A loop has nothing to erase if it's between adjacent visits, and neither of them joins it.
   if closed.first_step == @steps.size { return }
@@ -265,8 +310,10 @@ fn Draft.fold(edit self, closed: OpenLoop, back_at: Size) {
 // can leave Int's range and come back.
 fn add_costs<T>(steps: [Step<T>]) -> (Int, Int) {
   claim if succeeds {
-    result.0 == steps.sum(step => step.cost()) and result.1 == steps.sum(step => step.visit_cost())
+    result.0 == cost_of(steps) and result.1 == own_cost_of(steps)
   }
+
+  claim if 0 <= own_cost_of(steps) <= cost_of(steps) <= Int.max_value() { succeeds }
 
   all = Int.of(steps.sum(step => i128(step.cost()))) else fail CostOverflow {}
   visits = Int.of(steps.sum(step => i128(step.visit_cost()))) else fail CostOverflow {}

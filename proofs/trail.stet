@@ -42,8 +42,27 @@ spec fn accounts_for<T>(
     }
 }
 
+spec fn visits_in<T>(steps: [Step<T>]) -> [T] {
+  steps.filter_map(step => if step is :visit(visit) { visit.item } else { none })
+}
+
 spec fn visits_on<T>(lines: [Line<T>]) -> [T] {
   lines.filter_map(line => if line.step is :visit(visit) { visit.item } else { none })
+}
+
+spec fn cost_of<T>(steps: [Step<T>]) -> Int { steps.sum(step => step.cost()) }
+spec fn own_cost_of<T>(steps: [Step<T>]) -> Int { steps.sum(step => step.visit_cost()) }
+
+// The steps that no open loop will erase.
+spec fn settled_steps<T>(steps: [Step<T>], open: [OpenLoop]) -> [Step<T>] {
+  if open.is_empty() { steps } else { steps[..min(open[0].first_step, steps.size)] }
+}
+
+proof fn costs_split<T>(steps: [Step<T>]) {
+  claim cost_of(steps)
+    == own_cost_of(steps) + steps.filter_map(step => step.trip()).sum(trip => trip.cost)
+
+  if not steps.is_empty() { costs_split(steps[..steps.size - 1]) }
 }
 
 proof fn costs_match<T>(
@@ -58,7 +77,10 @@ proof fn costs_match<T>(
   require every step in steps { is_true(step, table, items, costs) }
 
   claim start <= end <= costs.size
-  claim steps.sum(step => step.cost()) == costs[start..end].sum()
+  claim cost_of(steps) == costs[start..end].sum()
+  claim if is_affordable(costs) {
+    0 <= own_cost_of(steps) <= costs[start..end].sum() <= costs.sum()
+  }
 
   if steps.last() is some(last) {
     costs_match(steps[..steps.size - 1], table, items, costs, start, last.start())

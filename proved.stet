@@ -1,0 +1,16 @@
+// This file is only here for its proofs, and the package's users can't import it.
+import ./detours { Direction, Trail }
+
+pub data Page { place: Int, cost: Int, is_essential: Bool }
+
+// A generic function is proved for the closures that it's given. These let each visit have any
+// place and any cost, and be essential or not.
+pub fn erase_any(walk: [Page], direction: Direction) -> Trail<Page> {
+  detours.erase_loops(
+    walk,
+    page => page.place,
+    page => page.cost,
+    page => page.is_essential,
+    direction,
+  )
+}

@@ -3,6 +3,8 @@
 
 pub module
 
+must terminate
+
 import ./dead_ends { find_dead_ends }
 import ./loops
 import ./places { number_places }

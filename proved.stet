@@ -14,3 +14,8 @@ pub fn erase_any(walk: [Page], direction: Direction) -> Trail<Page> {
     direction,
   )
 }
+
+// The ways to read a trail that no claim above calls.
+pub fn count_findings(trail: Trail<Page>) -> Int {
+  trail.side_trips().size + trail.dead_ends().size
+}

@@ -4,6 +4,8 @@
 // and then only one of them can be erased. Erasing each loop as it closes always favors the one
 // that opened first, since closing it erases the other's start. So one pass that opens every loop
 // that fits inside those already open finds the same loops, and never has to undo anything.
+part proofs/loops
+
 import ./places { are_numbered, next_visits }
 import ./rules { is_direct_trail, is_needed, may_follow, holds_in_reverse }
 
@@ -26,16 +28,24 @@ pub spec fn Mark.open_after(self) -> Int {
 
 // Whether the loops pair up like brackets, and each visit joins only a loop that's there.
 pub spec fn are_balanced(marks: [Mark]) -> Bool {
+  are_balanced_so_far(marks) and still_open(marks) == 0
+}
+
+pub spec fn are_balanced_so_far(marks: [Mark]) -> Bool {
   every i, mark in marks {
     mark.open_before() == (if i == 0 { 0 } else { marks[i - 1].open_after() })
-      and (i < marks.size - 1 or mark.open_after() == 0)
       and (mark.closes_loop or mark.fate is not :joins_loop_before)
       and (mark.opens_loop or mark.fate is not :joins_loop_after)
   }
 }
 
+pub spec fn still_open(marks: [Mark]) -> Int {
+  if marks.last() is some(last) { last.open_after() } else { 0 }
+}
+
 pub spec fn kept_by(marks: [Mark]) -> [Bool] { marks.map(mark => mark.is_direct()) }
 
+// Marks each visit, as erasing each loop when it closes would.
 pub fn mark_forward(places: [Size], essential: [Bool]) -> List<Mark> {
   proved require are_numbered(places) and essential.size == places.size
 
@@ -50,67 +60,21 @@ pub fn mark_forward(places: [Size], essential: [Bool]) -> List<Mark> {
   spec var root = -1, last_kept = -1
   for position, place in places {
     invariant marks.size == position
-    invariant position <= next_essential <= places.size
-    invariant next_essential == places.size or essential[next_essential]
-    invariant every k in position..next_essential { not essential[k] }
-    invariant every end in ends { position <= end < places.size and end <= next_essential }
-    invariant every b in 0..ends.size {
-      every a in 0..b { ends[a] > ends[b] }
-    }
+      and are_balanced_so_far(marks)
+      and ends.size == still_open(marks)
+    invariant is_first_essential(essential, position, next_essential)
+    invariant are_nested(ends, position, next_essential, places.size)
+    invariant every i in 0..position { not essential[i] or marks[i].is_direct() }
+    invariant repeats_are_needed(places, essential, marks)
+    invariant returns_are_foreseen(places, essential, marks, ends, root, next_essential)
+    invariant follows_so_far(places, marks) and is_last_kept(marks, last_kept)
+    invariant last_kept <= root < position
+      and (root == last_kept or may_follow(places, last_kept, root))
+    invariant if ends.is_empty() { root == position - 1 } else { ends.first() == next.get(root) }
 
-    invariant ends.size == if position == 0 { 0 } else { marks[position - 1].open_after() }
-    invariant every i, mark in marks {
-      mark.open_before() == (if i == 0 { 0 } else { marks[i - 1].open_after() })
-        and (mark.closes_loop or mark.fate is not :joins_loop_before)
-        and (mark.opens_loop or mark.fate is not :joins_loop_after)
-    }
-
-    invariant every i in 0..position {
-      if essential[i] { marks[i].is_direct() }
-    }
-
-    invariant -1 <= last_kept <= root < position
-    invariant if ends.is_empty() {
-      root == position - 1
-    } else {
-      root >= 0 and ends[0] == next[root]
-    }
-
-    invariant last_kept == -1 or marks[last_kept].is_direct()
-    invariant every k in last_kept + 1..position { not marks[k].is_direct() }
-    invariant root == last_kept or may_follow(places, last_kept, root)
-    invariant position == 0
-      or (last_kept >= 0 and places[last_kept] == places[root])
-      or (not ends.is_empty()
-        and next_essential < places.size
-        and places[next_essential] == places[root])
-    invariant every j in 0..position {
-      every i in -1..j {
-        if (i == -1 or marks[i].is_direct())
-            and marks[j].is_direct()
-            and (every k in i + 1..j { not marks[k].is_direct() }) {
-          may_follow(places, i, j)
-        }
-      }
-    }
-
-    invariant every j in 0..position {
-      every i in 0..j {
-        if marks[i].is_direct() and marks[j].is_direct() and places[i] == places[j] {
-          is_needed(essential, i, j)
-        }
-      }
-    }
-
-    invariant every i in 0..position {
-      every j in position..min(next_essential + 1, places.size) {
-        if marks[i].is_direct()
-            and places[i] == places[j]
-            and (every k in i + 1..position { not essential[k] }) {
-          not ends.is_empty() and places[root] == places[i] and (essential[i] or not essential[j])
-        }
-      }
-    }
+    // The root's place is on the trail already, or will be at the next essential visit.
+    invariant places.get(root) == places.get(last_kept)
+      or (not ends.is_empty() and places.get(root) == places.get(next_essential))
 
     if essential[position] { next_essential = first_essential(essential, position + 1) }
 
@@ -143,8 +107,7 @@ table fate_of(is_essential: Bool, returns_as_essential: Bool, closes_loop: Bool)
 fn first_essential(essential: [Bool], start: Size) -> Size {
   require start <= essential.size
 
-  claim start <= result <= essential.size and (result == essential.size or essential[result])
-  claim every position in start..result { not essential[position] }
+  claim is_first_essential(essential, start, result)
 
   for position in start..essential.size {
     if essential[position] { return position }

@@ -38,8 +38,6 @@ pub fn next_visits(places: [Size]) -> List<Size> {
       is_first_visit(places, other, position, upcoming[other])
     }
 
-    invariant every i in position..places.size { is_first_visit(places, places[i], i + 1, next[i]) }
-
     next[position] = upcoming[place]
     upcoming[place] = position
   }

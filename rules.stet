@@ -85,7 +85,6 @@ pub proof fn holds_in_reverse(
     }
   } by {
     prove are_neighbors(reversed_kept, last - j, last - i)
-    prove may_follow(places.reversed(), last - j, last - i)
   }
 }
 
@@ -103,13 +102,4 @@ pub spec fn selected<T: Exact>(items: [T], kept: [Bool]) -> [T] {
 // With these costs, every total fits in an Int.
 pub spec fn is_affordable(costs: [Int]) -> Bool {
   (every cost in costs { cost >= 0 }) and costs.sum() <= Int.max_value()
-}
-
-pub proof fn select_next<T: Exact>(items: [T], kept: [Bool], at: Int) {
-  require 0 <= at < kept.size <= items.size
-
-  claim identical(
-    selected(items, kept[..at + 1]),
-    selected(items, kept[..at]) + if kept[at] { [items[at]] } else { [] },
-  )
 }

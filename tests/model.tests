@@ -1,5 +1,5 @@
 // Compares the package with a slow model, which erases each loop at the moment that it closes.
-import detours { Direction, Step, Trail }
+import detours { Direction, SideTrip, Step, Trail }
 
 type Place = home | search | faq | contact  // With only four, most walks have loops.
 data Page { place: Place, is_essential: Bool, cost: i32 }
@@ -104,6 +104,15 @@ fn check_costs(walk: [Page], found: Trail<Page>) {
   }
 }
 
+// A side trip lies between one visit to a place and the next, and erases all that's between them.
+fn check_bounds(walk: [Page], trip: SideTrip) {
+  place = walk[trip.left_at].place
+  expect walk[trip.back_at].place == place
+  expect walk[trip.left_at + 1..trip.back_at].all(page => page.place != place)
+  expect trip.left_at <= trip.start <= trip.left_at + 1
+  expect trip.back_at <= trip.end <= trip.back_at + 1
+}
+
 fn check_walk(walk: [Page], direction: Direction) {
   found = detours.erase_loops(
     walk,
@@ -122,6 +131,7 @@ fn check_walk(walk: [Page], direction: Direction) {
 
   expect found.restore() == walk
   check_costs(walk, found)
+  for trip in found.side_trips() { check_bounds(walk, trip) }
 }
 
 test "any walk agrees with the model" (walk: List<Page>, direction: Direction) {

@@ -13,3 +13,11 @@
 4. The direct trail repeats a place only to keep an essential visit.
 5. The costs of the trail and its detours add up to my total, with nothing lost or counted twice.
 6. A long or deeply nested history never crashes or stalls my program.
+
+## Other rules
+- A second visit in a row to one place, such as a reload, is erased as a side trip with no dead end. A dead end that was reloaded counts once.
+- A dead end is a visit and not a place, so its place may be on the direct trail too, as b is in `a b a b`.
+- The side trips from one place stand side by side, and don't nest in each other.
+- On the way to an essential visit to the same place, each side trip pays for the visit that set out, as in `[b c] [b d] b*`. After the last such visit, it pays for the one that came back. Between two of them, the direction decides: forward gives `b* [c] [b d] b*`, and backward `b* [c b] [d] b*`.
+- An empty list gives an empty trail that costs 0.
+- Giving `steps_in` another trail's side trip is the caller's mistake. It may panic, or return the wrong steps.

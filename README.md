@@ -1,2 +1,80 @@
 # detours
-A Stet package that erases the loops from a list of visited places. It leaves a direct trail, and a nested account of every side trip.
+A Stet package that erases the loops from a list of visited places. It leaves a direct trail, and a nested account of every side trip, with its dead ends and its cost.
+
+Add it to your project with `stet add PATH/TO/THIS/FOLDER local/detours`.
+
+```stet
+import local/detours
+
+data View { page: Text, seconds: Int }
+
+fn main() {
+  views = [
+    View { page: "home", seconds: 5 },
+    View { page: "billing", seconds: 10 },
+    View { page: "invoices", seconds: 40 },
+    View { page: "billing", seconds: 3 },
+    View { page: "refunds", seconds: 20 },
+  ]
+
+  trail = detours.erase_loops(views, key: view => view.page, cost: view => view.seconds)
+
+  Console.print(trail.direct().map(view => view.page).join(" > "))  // home > billing > refunds
+  Console.print(trail.dead_ends().map(view => view.page).join(", "))  // invoices
+  for trip in trail.detours() {
+    Console.print("{trip.cost} s from {views[trip.left_at].page}")  // 43 s from billing
+  }
+}
+```
+
+demo/main.stet is a longer program, which prints the nested side trips as an outline.
+
+## Erasing loops
+| Argument of `erase_loops` | What it says | Default |
+|-|-|-|
+| `visits` | The visits in order, of any type that can be copied | |
+| `key` | Which place a visit is to | |
+| `cost` | What a visit cost, as an Int in a unit such as milliseconds or cents | 1 for each |
+| `is_essential` | Whether a visit has to stay on the direct trail | None does |
+| `direction` | `:forward` erases each loop as it closes, and `:backward` works from the end | `:forward` |
+
+It takes time and memory in proportion to the list, about a tenth of a second for a million visits with Int keys. It fails only with `CostOverflow`, when a total that it would report doesn't fit in an Int.
+
+Here each letter is a place, `*` marks an essential visit, and side trips are in brackets.
+
+| Visits | Forward | Backward | |
+|-|-|-|-|
+| `a b c b d` | `a b [c b] d` | `a [b c] b d` | The first visit to b stays, or the last. |
+| `a b c d c b` | `a b [c [d c] b]` | `a [b [c d] c] b` | Side trips nest. The dead end is d. |
+| `a b a c b d` | `a [b a] c b d` | `a [b a c] b d` | Loops that cross give different trails. |
+| `a b c* b d` | `a b c* b d` | `a b c* b d` | A loop around an essential visit stays. |
+| `a b c b* d` | `a [b c] b* d` | `a [b c] b* d` | An essential visit stands for its place. |
+| `a b* c b* d` | `a b* [c] b* d` | `a b* [c] b* d` | Two essential visits both stay. |
+
+## Reading a trail
+| On a `Trail` | What it gives |
+|-|-|
+| `direct()` | The visits that weren't erased |
+| `dead_ends()` | The visits at which the visitor gave up and turned back |
+| `detours()` | The side trips that leave from the direct trail |
+| `side_trips()` | The side trips at every depth, in the order they began |
+| `direct_cost`, `total_cost` | The cost of the direct trail, and of all the visits |
+| `restore()` | The original list, made by putting the side trips back |
+| `steps` | The direct trail with its detours in place, each step being `:visit(visit)` or `:side_trip(trip)` |
+| `steps_in(trip)` | The same for one of this trail's side trips |
+| `outline()` | A line with a `depth` and a `step` for every step, so that you needn't recurse |
+
+A `Visit` has your `item`, its `position` in the list, its `cost` and `is_dead_end`. A `SideTrip` has the positions `left_at` and `back_at`, the range `start..end` that it erased, its `cost` with its nested side trips, and its `own_cost` without them.
+
+## What's proved
+These hold in both directions, for any places, costs and essential visits:
+- Putting the side trips back gives the original list exactly.
+- The direct trail is some of the visits, in order. It starts and ends at the original places, and only goes from one place to another if the visitor did.
+- Every essential visit is on the direct trail.
+- If the direct trail has two visits to a place, then an essential visit lies between them, or both are essential.
+- `total_cost` is the cost of all the visits, and `direct_cost` that of the direct trail. A detour costs what the visits in its range do, and the detours' costs and `direct_cost` add up to `total_cost`.
+- The call doesn't fail if no cost is negative and their total fits in an Int.
+
+The proofs are checked for visits that have an Int key (proved.stet), and cover the calls that return.
+
+The rest is only tested, against a slow model, on generated walks and on all those of six visits among four places: which loops each direction erases, how the side trips nest, where they leave and come back, the dead ends, and that the `own_cost`s and `direct_cost` add up to `total_cost`. test/large.stet runs walks of a million visits, with side trips nested half a million deep. Some indexes inside the package are checked at run time.

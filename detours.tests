@@ -71,6 +71,10 @@ test "two essential visits to a place both stay, and what's between them is eras
   expect drawn(erased("b* b b*", direction)) == "b* [b] b*"
 }
 
+// Between two essential visits, the direction decides which side trip pays for a third.
+expect drawn(erased("b* c b d b*")) == "b* [c] [b d] b*"
+expect drawn(erased("b* c b d b*", :backward)) == "b* [c b] [d] b*"
+
 test "a dead end is where the visitor turned back" {
   direction = each(Direction.all)
   expect erased("a b c d c b e", direction).dead_ends() == ["d"]
@@ -85,6 +89,9 @@ test "reloading a page neither makes a dead end nor hides one" {
   expect erased("a b c c c b", direction).dead_ends() == ["c"]
   expect erased("a b c b b a", direction).dead_ends() == ["c"]
 }
+
+// A dead end's place may be on the direct trail too.
+expect erased("a b1 a b2").dead_ends() == ["b1"]
 
 // An essential visit isn't a dead end, even if the visitor turned back there.
 expect erased("a b* a").dead_ends().is_empty()

@@ -38,7 +38,8 @@ pub fn erase_loops<T: Copy, K: Key + Copy>(
   }
 
   claim if succeeds {
-    result.total_cost == visits.sum(cost)
+    result.costs == visits.map(cost)
+      and result.total_cost == visits.sum(cost)
       and result.direct_cost == selected(visits.map(cost), result.kept).sum()
       and result.direct_cost + result.detours().sum(trip => trip.cost) == result.total_cost
   }

@@ -106,6 +106,23 @@ test "the outline has each side trip just before its steps" {
   expect lines.join(" ") == "0:a 0:trip 1:b 1:trip 2:c 2:b 1:a 0:d"
 }
 
+test "a line's depth counts every side trip around it" {
+  depths = erased("a b c d e d c b a").outline().map(line => line.depth)
+  expect depths == [0, 0, 1, 1, 2, 2, 3, 3, 4, 4, 3, 2, 1]
+}
+
+test "side trips are listed in the order they began, whatever their size or depth" {
+  found = erased("a b a c d e d f c a g a", each(Direction.all))
+  expect found.side_trips().map(trip => trip.left_at) == [0, 2, 3, 4, 9]
+  expect found.detours().map(trip => trip.left_at) == [0, 2, 9]
+}
+
+test "of two side trips whose erased visits start together, the outer one is first" {
+  found = erased("a* b c b a*", :backward)
+  expect drawn(found) == "a* [[b c] b] a*"
+  expect found.side_trips().map(trip => (trip.start, trip.end)) == [(1, 4), (1, 3)]
+}
+
 test "putting the side trips back gives the original list" (
   visits: List<u8>,
   direction: Direction,

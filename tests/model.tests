@@ -93,6 +93,36 @@ fn tokens_of(found: Trail<Page>, steps: [Step<Page>]) -> List<Token> {
   tokens
 }
 
+// Each step with its depth, and after a side trip its own steps.
+fn outline_of(found: Trail<Page>, steps: [Step<Page>], depth: Int) -> List<(Int, Step<Page>)> {
+  var lines = List<(Int, Step<Page>)>()
+  for step in steps {
+    lines.push((depth, step))
+    if step is :side_trip(trip) {
+      lines.append(outline_of(found, found.steps_in(trip), depth + 1))
+    }
+  }
+
+  lines
+}
+
+fn trips_among(steps: [Step<Page>]) -> List<SideTrip> {
+  steps.filter_map(step => if step is :side_trip(trip) { trip } else { none })
+}
+
+fn pages_among(walk: [Page], steps: [Step<Page>]) -> List<Page> {
+  steps.filter_map(step => if step is :visit(visit) { walk[visit.position] } else { none })
+}
+
+// The model is compared with steps and steps_in, so the other readers have to agree with those.
+fn check_readers(walk: [Page], found: Trail<Page>) {
+  lines = outline_of(found, found.steps, 0)
+  expect found.outline().map(line => (Int(line.depth), copy line.step)) == lines
+  expect found.side_trips() == trips_among(lines.map(line => line.1))
+  expect found.detours() == trips_among(found.steps)
+  expect found.direct() == pages_among(walk, found.steps)
+}
+
 fn check_costs(walk: [Page], found: Trail<Page>) {
   total = walk.sum(page => Int(page.cost))
   expect found.total_cost == total
@@ -101,6 +131,7 @@ fn check_costs(walk: [Page], found: Trail<Page>) {
   expect found.direct_cost + found.side_trips().sum(trip => trip.own_cost) == total
   for trip in found.side_trips() {
     expect trip.cost == walk[trip.start..trip.end].sum(page => Int(page.cost))
+    expect trip.own_cost == pages_among(walk, found.steps_in(trip)).sum(page => Int(page.cost))
   }
 }
 
@@ -130,6 +161,7 @@ fn check_walk(walk: [Page], direction: Direction) {
   })
 
   expect found.restore() == walk
+  check_readers(walk, found)
   check_costs(walk, found)
   for trip in found.side_trips() { check_bounds(walk, trip) }
 }

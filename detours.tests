@@ -78,6 +78,7 @@ expect drawn(erased("b* c b d b*", :backward)) == "b* [c b] [d] b*"
 test "a dead end is where the visitor turned back" {
   direction = each(Direction.all)
   expect erased("a b c d c b e", direction).dead_ends() == ["d"]
+  expect erased("a b c d e d c b a", direction).dead_ends() == ["e"]
   expect erased("a b c d b e", direction).dead_ends() == ["d"]
   expect erased("a b c d c e b", direction).dead_ends() == ["d", "e"]
   expect erased("a b c b d b*", direction).dead_ends() == ["c", "d"]

@@ -1,7 +1,8 @@
 // Compares the package with a slow model, which erases each loop at the moment that it closes.
 import detours { Direction, SideTrip, Step, Trail }
+import random
 
-type Place = home | search | faq | contact  // With only four, most walks have loops.
+type Place = Int
 data Page { place: Place, is_essential: Bool, cost: i32 }
 
 // A trail is compared as positions in the original list, with brackets around each side trip.
@@ -166,28 +167,72 @@ fn check_walk(walk: [Page], direction: Direction) {
   for trip in found.side_trips() { check_bounds(walk, trip) }
 }
 
-test "any walk agrees with the model" (walk: List<Page>, direction: Direction) {
-  check_walk(walk, direction)
+test "any walk among four places agrees with the model" (walk: List<Page>, direction: Direction) {
+  // With only four, most walks have loops.
+  check_walk(walk.map(page => Page { ..page, place: page.place.floor_mod(4) }), direction)
 }
 
-fn numbered_walk(size: Size, places: Int, essentials: Int) -> List<Page> {
-  List.filled_by(size, i => Page {
-    place: Place.all[places / 4.pow(i) % 4],
+// Every walk of this size. Places are interchangeable, so they're numbered as they first appear.
+fn all_walks(size: Size) -> List<List<Place>> {
+  var walks: List<List<Place>> = [[]]
+  for _ in 0..size {
+    walks = walks.flat_map(walk => List.filled_by(Set.of(walk).size + 1, place => walk + [place]))
+  }
+
+  walks
+}
+
+// The bits of essentials say which visits are. No two sets of visits cost the same.
+fn pages_at(places: [Place], essentials: Int) -> List<Page> {
+  List.filled_by(places.size, i => Page {
+    place: places[i],
     is_essential: essentials / 2.pow(i) % 2 == 1,
-    cost: i32(10.pow(i)),
+    cost: i32(2.pow(i)),
   })
 }
 
-test "every walk of seven visits agrees with the model" {
+expect all_walks(3) == [[0, 0, 0], [0, 0, 1], [0, 1, 0], [0, 1, 1], [0, 1, 2]]
+
+test "every walk of up to nine visits agrees with the model" {
   direction = each(Direction.all)
-  for places in 0..4.pow(7) { check_walk(numbered_walk(7, places, 0), direction) }
+  for places in all_walks(each(0..=9)) { check_walk(pages_at(places, 0), direction) }
 }
 
-test "every choice of essential visits among six agrees with the model" {
+test "every choice of essential visits among up to seven agrees with the model" {
   direction = each(Direction.all)
-
-  // Places are interchangeable, so the last visit can always be to the first of them.
-  for places in 0..4.pow(5) {
-    for essentials in 0..2.pow(6) { check_walk(numbered_walk(6, places, essentials), direction) }
+  for places in all_walks(each(0..=7)) {
+    for essentials in 0..2.pow(places.size) { check_walk(pages_at(places, essentials), direction) }
   }
+}
+
+// A visitor who heads out for half of the walk and back for the rest, and now and then reloads or
+// jumps to a nearby page. Places drawn evenly would close each loop before another could nest in
+// it.
+fn browse(seed: u32, size: Size) -> List<Page> {
+  var rng = random.new(seed), path: List<Place> = [0], walk = List<Page>()
+  for position in 0..size {
+    match rng.below(20) {
+      0 => path.push(path[path.size - 1] - rng.below(8))
+      1 | 2 => {}
+      roll if roll < (if position < size / 2 { 17 } else { 9 }) => path.push(position)
+      else => path.truncate(max(1, path.size - 1 - rng.below(2)))
+    }
+
+    walk.push(Page {
+      place: path[path.size - 1],
+      is_essential: rng.below(size) == 0,
+      cost: i32(rng.below(2_000) - 1_000),
+    })
+  }
+
+  walk
+}
+
+test "a long walk with deep side trips agrees with the model" (seed: u32, direction: Direction) {
+  check_walk(browse(seed, 300), direction)
+}
+
+test "the long walks do nest deeply" {
+  found = detours.erase_loops(browse(1, 300), page => page.place)
+  expect found.outline().any(line => line.depth > 20)
 }

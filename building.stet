@@ -5,35 +5,36 @@ part of trail
 type OpenLoop { left_at: Size, first_step: Size }
 
 // A trail that's being built.
-type Draft<T> {
-  steps: List<Step<T>>,
-  table: List<List<Step<T>>>,
-  items: ProofOnly<List<T>>,
-  costs: ProofOnly<List<Int>>,
-}
+type Draft<T> { steps: List<Step<T>>, table: List<List<Step<T>>>, walk: ProofOnly<Walk<T>> }
 
-spec fn Draft.reaches(self, end: Int) -> Bool { accounts_for(@steps, @table, @items, @costs, end) }
+spec fn Draft.reaches(self, end: Int) -> Bool { accounts_for(@steps, @table, @walk, end) }
 
 spec fn Draft.end(self) -> Int {
   if @steps.is_empty() { 0 } else { @steps[@steps.size - 1].end() }
 }
 
 // Adds the visits to a trail one by one, and folds each loop into a side trip as it closes.
-pub fn build<T: Copy>(visits: [T], costs: [Int], dead_ends: [Bool], marks: [Mark]) -> Trail<T> {
+internal fn build<T: Copy>(
+  visits: [T],
+  costs: [Int],
+  dead_ends: [Bool],
+  marks: [Mark],
+) -> Trail<T> {
   proved require visits.size == costs.size == dead_ends.size == marks.size and are_balanced(marks)
 
   claim if succeeds { identical(result.original, visits) and result.costs == costs }
   claim if succeeds { result.kept == kept_by(marks) }
   claim if is_affordable(costs) { succeeds }
 
-  var draft = Draft<T> { steps: [], table: [], items: proof_only(visits), costs: proof_only(costs) }
+  spec walk = Walk<T> { items: visits, costs }
+  var draft = Draft<T> { steps: [], table: [], walk: proof_only(walk) }
   var open = List<OpenLoop>()
   spec kept = kept_by(marks)
   for position, mark in marks {
     spec settled = settled_steps(draft.steps, open)
 
     // The draft is a true account of the visits so far, with the loops that the marks say are open.
-    invariant identical(draft.items, visits) and draft.costs == costs and draft.reaches(position)
+    invariant identical(draft.walk, walk) and draft.reaches(position)
     invariant open.size == still_open(marks[..position])
     invariant every j, later in open {
       later.first_step <= draft.steps.size
@@ -72,21 +73,22 @@ pub fn build<T: Copy>(visits: [T], costs: [Int], dead_ends: [Bool], marks: [Mark
       == own_cost_of(before) + if kept[position] { costs[position] } else { 0 }
   }
 
-  proof costs_match(draft.steps, draft.table, visits, costs, 0, visits.size)
+  proof costs_match(draft.steps, draft.table, walk, 0, visits.size)
   (total_cost, direct_cost) = add_costs(draft.steps)
   Trail {
     steps: draft.steps,
     direct_cost,
     total_cost,
     table: draft.table,
-    original: draft.items,
-    costs: draft.costs,
+    walk: draft.walk,
+    original: proof_only(visits),
+    costs: proof_only(costs),
     kept: proof_only(kept),
   }
 }
 
 fn Draft.add(edit self, take visit: Visit<T>) {
-  proved require @reaches(visit.position) and is_true(Step<T>.visit(visit), @table, @items, @costs)
+  proved require @reaches(visit.position) and is_true(Step<T>.visit(visit), @table, @walk)
 
   claim @reaches(old visit.position + 1)
   claim identical(@steps, old @steps + [Step<T>.visit(old visit)])
@@ -106,7 +108,7 @@ fn Draft.fold(edit self, closed: OpenLoop, back_at: Size) {
       and own_cost_of(@steps) == own_cost_of((old @steps)[..closed.first_step])
   }
 
-  claim if is_affordable(old @costs) { succeeds }
+  claim if is_affordable(old @walk.costs) { succeeds }
 
   // A loop has nothing to erase if it's between adjacent visits, and neither of them joins it.
   if closed.first_step == @steps.size { return }
@@ -114,7 +116,7 @@ fn Draft.fold(edit self, closed: OpenLoop, back_at: Size) {
   erased = @steps.split_off(closed.first_step)
   start = erased[0].start()
   end = erased[erased.size - 1].end()
-  proof costs_match(erased, @table, @items, @costs, start, end)
+  proof costs_match(erased, @table, @walk, start, end)
   (cost, own_cost) = add_costs(erased)
   row = @table.size
   @steps.push(:side_trip(SideTrip {

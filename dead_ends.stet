@@ -4,7 +4,7 @@ import ./loops { Mark }
 // Says for each visit whether it's a dead end: the visitor came to it without closing a loop, and
 // the next place they went to closed one. A run of visits to one place, as when a page is reloaded,
 // is one dead end, and the visit that stays stands for it.
-pub fn find_dead_ends(places: [Size], marks: [Mark]) -> List<Bool> {
+internal fn find_dead_ends(places: [Size], marks: [Mark]) -> List<Bool> {
   proved require places.size == marks.size
 
   claim result.size == places.size

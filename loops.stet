@@ -46,7 +46,7 @@ pub spec fn still_open(marks: [Mark]) -> Int {
 pub spec fn kept_by(marks: [Mark]) -> [Bool] { marks.map(mark => mark.is_direct()) }
 
 // Marks each visit, as erasing each loop when it closes would.
-pub fn mark_forward(places: [Size], essential: [Bool]) -> List<Mark> {
+internal fn mark_forward(places: [Size], essential: [Bool]) -> List<Mark> {
   proved require are_numbered(places) and essential.size == places.size
 
   claim are_balanced(result)
@@ -117,7 +117,7 @@ fn first_essential(essential: [Bool], start: Size) -> Size {
 }
 
 // Finds the loops as if time ran backward. The marks are still in the visits' order.
-pub fn mark_backward(places: [Size], essential: [Bool]) -> List<Mark> {
+internal fn mark_backward(places: [Size], essential: [Bool]) -> List<Mark> {
   proved require are_numbered(places) and essential.size == places.size
 
   claim are_balanced(result)

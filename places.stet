@@ -25,7 +25,7 @@ pub spec fn are_numbered(places: [Size]) -> Bool {
 
 // For each visit, returns the position of the next one to the same place, or places.size if the
 // visitor never came back.
-pub fn next_visits(places: [Size]) -> List<Size> {
+internal fn next_visits(places: [Size]) -> List<Size> {
   proved require are_numbered(places)
 
   claim result.size == places.size

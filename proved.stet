@@ -15,6 +15,11 @@ pub fn erase_any(walk: [Page], direction: Direction) -> Trail<Page> {
   )
 }
 
+// The proofs also have to hold where visits and keys are text, whose size has a limit.
+pub fn erase_urls(urls: [Text], direction: Direction) -> Trail<Text> {
+  detours.erase_loops(urls, url => url, direction: direction)
+}
+
 // The ways to read a trail that no claim above calls.
 pub fn count_findings(trail: Trail<Page>) -> Int {
   trail.side_trips().size + trail.dead_ends().size

@@ -35,6 +35,7 @@ pub type Trail<T> {
   pub readonly direct_cost: Int,
   pub readonly total_cost: Int,
   table: List<List<Step<T>>>,
+  walk: ProofOnly<Walk<T>>,
 
   // The list that the trail was made from, each visit's cost, and whether it's on the direct trail.
   // Only claims can read these.
@@ -42,7 +43,8 @@ pub type Trail<T> {
   pub readonly costs: ProofOnly<List<Int>>,
   pub readonly kept: ProofOnly<List<Bool>>,
 }
-  claim accounts_for(@steps, @table, @original, @costs, @original.size)
+  claim identical(@original, @walk.items) and @costs == @walk.costs
+  claim accounts_for(@steps, @table, @walk, @original.size)
   claim identical(visits_in(@steps), selected(@original, @kept))
   claim @total_cost == @costs.sum() and @total_cost == cost_of(@steps)
   claim @direct_cost == selected(@costs, @kept).sum() and @direct_cost == own_cost_of(@steps)
@@ -92,7 +94,7 @@ pub fn Trail.outline(self) -> List<Line<T>> {
     invariant 0 <= done <= @original.size and identical(visits_on(lines), @original[..done])
     invariant done == if waiting.last() is some(top) { top.step.start() } else { @original.size }
     invariant every i, entry in waiting {
-      is_true(entry.step, @table, @original, @costs)
+      is_true(entry.step, @table, @walk)
         and entry.depth + entry.step.rank() <= @table.size
         and entry.step.end() == if i == 0 { @original.size } else { waiting[i - 1].step.start() }
     }

@@ -1,6 +1,12 @@
 // What makes a trail a true account of its list, and the lemmas that its proofs need.
 part of trail
 
+// What a trail is an account of, with an entry in each list for each visit. This is an ordinary
+// record so that its items keep the limits of their type, which a proof's own list would forget.
+type Walk<T> { items: List<T>, costs: List<Int> } where items.size == costs.size
+
+spec fn Walk.size(self) -> Int { @items.size }
+
 // Whether the steps follow each other from start to end, with no gap and no overlap.
 spec fn covers<T>(steps: [Step<T>], start: Int, end: Int) -> Bool {
   end == (if steps.is_empty() { start } else { steps[steps.size - 1].end() })
@@ -10,14 +16,14 @@ spec fn covers<T>(steps: [Step<T>], start: Int, end: Int) -> Bool {
 }
 
 // Whether a step says what the list does about the positions that it covers.
-spec fn is_true<T>(step: Step<T>, table: [List<Step<T>>], items: [T], costs: [Int]) -> Bool {
-  if not (step.start() < step.end() <= items.size == costs.size) { return false }
+spec fn is_true<T>(step: Step<T>, table: [List<Step<T>>], walk: Walk<T>) -> Bool {
+  if not (step.start() < step.end() <= walk.size()) { return false }
   match step {
     :visit(visit) =>
-      identical(visit.item, items[visit.position]) and visit.cost == costs[visit.position]
+      identical(visit.item, walk.items[visit.position]) and visit.cost == walk.costs[visit.position]
     :side_trip(trip) => trip.row < table.size
       and covers(table[trip.row], trip.start, trip.end)
-      and trip.cost == costs[trip.start..trip.end].sum()
+      and trip.cost == walk.costs[trip.start..trip.end].sum()
   }
 }
 
@@ -27,18 +33,12 @@ spec fn Step.rank(self) -> Int {
 }
 
 // Whether the steps are a true account of the list up to end, at every depth.
-spec fn accounts_for<T>(
-  steps: [Step<T>],
-  table: [List<Step<T>>],
-  items: [T],
-  costs: [Int],
-  end: Int,
-) -> Bool {
-  0 <= end <= items.size == costs.size
+spec fn accounts_for<T>(steps: [Step<T>], table: [List<Step<T>>], walk: Walk<T>, end: Int) -> Bool {
+  0 <= end <= walk.size()
     and covers(steps, 0, end)
-    and (every step in steps { is_true(step, table, items, costs) })
+    and (every step in steps { is_true(step, table, walk) })
     and every row, inside in table {
-      every step in inside { is_true(step, table, items, costs) and step.rank() <= row }
+      every step in inside { is_true(step, table, walk) and step.rank() <= row }
     }
 }
 
@@ -68,21 +68,20 @@ proof fn costs_split<T>(steps: [Step<T>]) {
 proof fn costs_match<T>(
   steps: [Step<T>],
   table: [List<Step<T>>],
-  items: [T],
-  costs: [Int],
+  walk: Walk<T>,
   start: Int,
   end: Int,
 ) {
-  require 0 <= start <= costs.size, covers(steps, start, end)
-  require every step in steps { is_true(step, table, items, costs) }
+  require 0 <= start <= walk.size(), covers(steps, start, end)
+  require every step in steps { is_true(step, table, walk) }
 
-  claim start <= end <= costs.size
-  claim cost_of(steps) == costs[start..end].sum()
-  claim if is_affordable(costs) {
-    0 <= own_cost_of(steps) <= costs[start..end].sum() <= costs.sum()
+  claim start <= end <= walk.size()
+  claim cost_of(steps) == walk.costs[start..end].sum()
+  claim if is_affordable(walk.costs) {
+    0 <= own_cost_of(steps) <= walk.costs[start..end].sum() <= walk.costs.sum()
   }
 
   if steps.last() is some(last) {
-    costs_match(steps[..steps.size - 1], table, items, costs, start, last.start())
+    costs_match(steps[..steps.size - 1], table, walk, start, last.start())
   }
 }

@@ -1,0 +1,35 @@
+#!/bin/sh
+# Adds the package to a new program and releases that. Generic code is checked again for each type
+# and closure that an importer gives it, so this can fail even though the package's own proofs pass.
+set -eu
+
+package=$PWD
+folder=$(mktemp -d)
+trap 'rm -rf "$folder"' EXIT
+stet new "$folder/importer" tool empty
+cd "$folder/importer"
+stet add "$package" local/detours
+
+cat > src/main.stet <<'END'
+import local/detours
+
+data View { page: Text, zoom: F64 }
+
+fn main() {
+  borrowed = detours.erase_loops(["a", "b", "a", "c"], url => url)
+  Console.print(borrowed.direct().join(" "))
+  for trip in borrowed.side_trips() { Console.print("{borrowed.steps_in(trip).size}") }
+
+  urls: List<Text> = ["a", "b", "a", "c"]
+  Console.print(detours.erase_loops(urls, url => url).restore().join(" "))
+
+  // No proof can follow a closure that has effects.
+  views = urls.map(page => View { page, zoom: 1.5 })
+  timed = detours.erase_loops(views, view => (view.page, 0), cost: _ => Random.below(9))
+  Console.print(timed.dead_ends().map(view => view.page).join(" "))
+}
+END
+
+stet release
+out/main > printed
+printf 'a c\n2\na b a c\nb\n' | diff - printed

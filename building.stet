@@ -6,12 +6,9 @@ type OpenLoop { left_at: Size, first_step: Size }
 
 // A trail that's being built.
 type Draft<T> { steps: List<Step<T>>, table: List<List<Step<T>>>, walk: ProofOnly<Walk<T>> }
+  where have_rows(steps, table.size) and table.all(inside => have_rows(inside, table.size))
 
 spec fn Draft.reaches(self, end: Int) -> Bool { accounts_for(@steps, @table, @walk, end) }
-
-spec fn Draft.end(self) -> Int {
-  if @steps.is_empty() { 0 } else { @steps[@steps.size - 1].end() }
-}
 
 // Adds the visits to a trail one by one, and folds each loop into a side trip as it closes.
 internal fn build<T: Copy>(
@@ -20,7 +17,8 @@ internal fn build<T: Copy>(
   dead_ends: [Bool],
   marks: [Mark],
 ) -> Trail<T> {
-  proved require visits.size == costs.size == dead_ends.size == marks.size and are_balanced(marks)
+  require visits.size == costs.size == dead_ends.size == marks.size
+  proved require are_balanced(marks)
 
   claim if succeeds { identical(result.original, visits) and result.costs == costs }
   claim if succeeds { result.kept == kept_by(marks) }
@@ -36,6 +34,10 @@ internal fn build<T: Copy>(
     // The draft is a true account of the visits so far, with the loops that the marks say are open.
     invariant identical(draft.walk, walk) and draft.reaches(position)
     invariant open.size == still_open(marks[..position])
+
+    // The open loops start in order. The first two lines are simple enough to remove fold's guard.
+    invariant open.is_empty() or open[open.size - 1].first_step <= draft.steps.size
+    invariant every j in 1..open.size { open[j - 1].first_step <= open[j].first_step }
     invariant every j, later in open {
       later.first_step <= draft.steps.size
         and every i in 0..j { open[i].first_step <= later.first_step }
@@ -53,7 +55,13 @@ internal fn build<T: Copy>(
     }
 
     if mark.fate is :joins_loop_before { draft.add(visit) }
-    if mark.closes_loop { draft.fold(open.remove(open.size - 1), position) }
+
+    // This is mark.closes_loop, in a form that shows that a loop is open.
+    if mark.depth < open.size {
+      end = if mark.fate is :joins_loop_before { position + 1 } else { position }
+      draft.fold(open.remove(open.size - 1), position, end)
+    }
+
     prove open.size == mark.depth
     prove identical(visits_in(settled_steps(draft.steps, open)), visits_in(before))
     prove own_cost_of(settled_steps(draft.steps, open)) == own_cost_of(before)
@@ -90,19 +98,22 @@ internal fn build<T: Copy>(
 fn Draft.add(edit self, take visit: Visit<T>) {
   proved require @reaches(visit.position) and is_true(Step<T>.visit(visit), @table, @walk)
 
+  claim @steps.size == old @steps.size + 1
   claim @reaches(old visit.position + 1)
   claim identical(@steps, old @steps + [Step<T>.visit(old visit)])
 
   @steps.push(:visit(visit))
 }
 
-// Moves a loop's steps to the table, and leaves a side trip in their place.
-fn Draft.fold(edit self, closed: OpenLoop, back_at: Size) {
-  proved require @reaches(@end()) and closed.first_step <= @steps.size
+// Moves a loop's steps to the table, and leaves a side trip in their place. The draft has
+// the visits before end.
+fn Draft.fold(edit self, closed: OpenLoop, back_at: Size, end: Size) {
+  require closed.first_step <= @steps.size
+  proved require @reaches(end)
 
+  claim closed.first_step <= @steps.size
   claim if succeeds {
-    @reaches((old self).end())
-      and closed.first_step <= @steps.size
+    @reaches(end)
       and identical(@steps[..closed.first_step], (old @steps)[..closed.first_step])
       and identical(visits_in(@steps), visits_in((old @steps)[..closed.first_step]))
       and own_cost_of(@steps) == own_cost_of((old @steps)[..closed.first_step])
@@ -115,7 +126,6 @@ fn Draft.fold(edit self, closed: OpenLoop, back_at: Size) {
 
   erased = @steps.split_off(closed.first_step)
   start = erased[0].start()
-  end = erased[erased.size - 1].end()
   proof costs_match(erased, @table, @walk, start, end)
   (cost, own_cost) = add_costs(erased)
   row = @table.size

@@ -5,7 +5,7 @@ import ./loops { Mark }
 // the next place they went to closed one. A run of visits to one place, as when a page is reloaded,
 // is one dead end, and the visit that stays stands for it.
 internal fn find_dead_ends(places: [Size], marks: [Mark]) -> List<Bool> {
-  proved require places.size == marks.size
+  require places.size == marks.size
 
   claim result.size == places.size
 

@@ -3,6 +3,7 @@
 
 pub module
 
+must not panic
 must terminate
 
 import ./dead_ends { find_dead_ends }

@@ -47,8 +47,9 @@ pub spec fn kept_by(marks: [Mark]) -> [Bool] { marks.map(mark => mark.is_direct(
 
 // Marks each visit, as erasing each loop when it closes would.
 internal fn mark_forward(places: [Size], essential: [Bool]) -> List<Mark> {
-  proved require are_numbered(places) and essential.size == places.size
+  require are_numbered(places) and essential.size == places.size
 
+  claim result.size == places.size
   claim are_balanced(result)
   claim is_direct_trail(places, essential, kept_by(result))
 
@@ -60,8 +61,7 @@ internal fn mark_forward(places: [Size], essential: [Bool]) -> List<Mark> {
   spec var root = -1, last_kept = -1
   for position, place in places {
     invariant marks.size == position
-      and are_balanced_so_far(marks)
-      and ends.size == still_open(marks)
+    invariant are_balanced_so_far(marks) and ends.size == still_open(marks)
     invariant is_first_essential(essential, position, next_essential)
     invariant are_nested(ends, position, next_essential, places.size)
     invariant every i in 0..position { not essential[i] or marks[i].is_direct() }
@@ -118,8 +118,9 @@ fn first_essential(essential: [Bool], start: Size) -> Size {
 
 // Finds the loops as if time ran backward. The marks are still in the visits' order.
 internal fn mark_backward(places: [Size], essential: [Bool]) -> List<Mark> {
-  proved require are_numbered(places) and essential.size == places.size
+  require are_numbered(places) and essential.size == places.size
 
+  claim result.size == places.size
   claim are_balanced(result)
   claim is_direct_trail(places, essential, kept_by(result))
 

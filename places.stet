@@ -1,32 +1,31 @@
 // Numbers the places in a list of visits, so that later passes needn't hash or compare keys.
 
-// Returns a number for each key, which is the position at which it first appears.
+// Returns a number for each key, counting the places in the order that they first appear.
 pub fn number_places<K: Key + Copy>(keys: [K]) -> List<Size> {
-  claim result.size == keys.size and are_numbered(result)
+  claim result.size == keys.size
+  claim are_numbered(result)
   claim every i in 0..keys.size {
     every j in 0..keys.size { (result[i] == result[j]) == (keys[i] == keys[j]) }
   }
 
-  var numbers = Map<K, Size>(), places = List<Size>()
+  var seen = Map<K, ()>(), places = List<Size>()
   for position, key in keys {
-    invariant places.size == position
-    invariant every seen, first in numbers { first < position and keys[first] == seen }
-    invariant every i in 0..position { numbers.get(keys[i]) == places[i] }
+    invariant places.size == position and seen.size <= position
+    invariant places.all(place => place < keys.size)
+    invariant every i in 0..position { seen.position(keys[i]) == places[i] }
 
-    places.push(numbers.get_or_insert(key, position))
+    places.push(seen.position_or_insert(key, ()))
   }
 
   places
 }
 
-pub spec fn are_numbered(places: [Size]) -> Bool {
-  every place in places { place < places.size }
-}
+pub fn are_numbered(places: [Size]) -> Bool { places.all(place => place < places.size) }
 
 // For each visit, returns the position of the next one to the same place, or places.size if the
 // visitor never came back.
 internal fn next_visits(places: [Size]) -> List<Size> {
-  proved require are_numbered(places)
+  require are_numbered(places)
 
   claim result.size == places.size
   claim every i in 0..places.size { is_first_visit(places, places[i], i + 1, result[i]) }

@@ -42,7 +42,7 @@ pub type Trail<T> {
   pub readonly original: ProofOnly<List<T>>,
   pub readonly costs: ProofOnly<List<Int>>,
   pub readonly kept: ProofOnly<List<Bool>>,
-}
+} where have_rows(steps, table.size) and table.all(inside => have_rows(inside, table.size))
   claim identical(@original, @walk.items) and @costs == @walk.costs
   claim accounts_for(@steps, @table, @walk, @original.size)
   claim identical(visits_in(@steps), selected(@original, @kept))
@@ -81,21 +81,25 @@ pub fn Trail.side_trips(self) -> List<SideTrip> { @outline().filter_map(line => 
 
 // Returns a side trip's own visits and the side trips between them, in the order they happened.
 // The side trip has to be one of this trail's.
-pub fn Trail.steps_in(self, trip: SideTrip) -> [Step<T>] { @table[trip.row] }
+pub fn Trail.steps_in(self, trip: SideTrip) -> [Step<T>] {
+  require trip.row < @table.size
+
+  @table[trip.row]
+}
 
 // Returns the steps at every depth in the order they began, so a side trip comes just before its
 // own steps.
 pub fn Trail.outline(self) -> List<Line<T>> {
   claim identical(visits_on(result), @original)
 
-  var lines = List<Line<T>>(), waiting = lines_in_reverse(@steps, 0)
+  var lines = List<Line<T>>(), waiting = @lines_in_reverse(@steps, 0)
   spec var done = 0
   while waiting.pop() is some(line) {
+    invariant waiting.all(entry => entry.depth <= lines.size and entry.step.rank() <= @table.size)
     invariant 0 <= done <= @original.size and identical(visits_on(lines), @original[..done])
     invariant done == if waiting.last() is some(top) { top.step.start() } else { @original.size }
     invariant every i, entry in waiting {
       is_true(entry.step, @table, @walk)
-        and entry.depth + entry.step.rank() <= @table.size
         and entry.step.end() == if i == 0 { @original.size } else { waiting[i - 1].step.start() }
     }
 
@@ -103,7 +107,7 @@ pub fn Trail.outline(self) -> List<Line<T>> {
 
     lines.push(line)
     if line.step is :side_trip(trip) {
-      waiting.append(lines_in_reverse(@steps_in(trip), line.depth + 1))
+      waiting.append(@lines_in_reverse(@steps_in(trip), line.depth + 1))
     }
 
     spec done = if line.step is :visit(_) { done + 1 } else { done }
@@ -112,11 +116,12 @@ pub fn Trail.outline(self) -> List<Line<T>> {
   lines
 }
 
-fn lines_in_reverse<T>(steps: [Step<T>], depth: Size) -> List<Line<T>> {
+fn Trail.lines_in_reverse(self, steps: [Step<T>], depth: Size) -> List<Line<T>> {
+  require have_rows(steps, @table.size)
+
+  claim result.all(line => line.depth == depth and line.step.rank() <= @table.size)
   claim result.size == steps.size
-  claim every i, line in result {
-    line.depth == depth and identical(line.step, steps[steps.size - 1 - i])
-  }
+  claim every i, line in result { identical(line.step, steps[steps.size - 1 - i]) }
 
   var lines = List<Line<T>>()
   for step in reverse steps { lines.push(Line { depth, step }) }
@@ -177,3 +182,11 @@ fn Step.end(self) -> Int {
     :side_trip(trip) => trip.end
   }
 }
+
+// A row only refers to earlier ones, so a step's rank falls on the way into a side trip.
+fn Step.rank(self) -> Int {
+  if self is :side_trip(trip) { trip.row + 1 } else { 0 }
+}
+
+// Whether a table of this size has a row for each side trip among the steps.
+fn have_rows<T>(steps: [Step<T>], size: Size) -> Bool { steps.all(step => step.rank() <= size) }

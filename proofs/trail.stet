@@ -27,11 +27,6 @@ spec fn is_true<T>(step: Step<T>, table: [List<Step<T>>], walk: Walk<T>) -> Bool
   }
 }
 
-// A row only refers to earlier ones, so a step's rank falls on the way into a side trip.
-spec fn Step.rank(self) -> Int {
-  if self is :side_trip(trip) { trip.row + 1 } else { 0 }
-}
-
 // Whether the steps are a true account of the list up to end, at every depth.
 spec fn accounts_for<T>(steps: [Step<T>], table: [List<Step<T>>], walk: Walk<T>, end: Int) -> Bool {
   0 <= end <= walk.size()

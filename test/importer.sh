@@ -8,7 +8,8 @@ folder=$(mktemp -d)
 trap 'rm -rf "$folder"' EXIT
 stet new "$folder/importer" tool empty
 cd "$folder/importer"
-stet add "$package" local/detours
+stet add "$package" local/detours > added
+if grep 'unproved guard' added; then exit 1; fi
 
 cat > src/main.stet <<'END'
 import local/detours

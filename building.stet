@@ -6,7 +6,6 @@ type OpenLoop { left_at: Size, first_step: Size }
 
 // A trail that's being built.
 type Draft<T> { steps: List<Step<T>>, table: List<List<Step<T>>>, walk: ProofOnly<Walk<T>> }
-  where have_rows(steps, table.size) and table.all(inside => have_rows(inside, table.size))
 
 spec fn Draft.reaches(self, end: Int) -> Bool { accounts_for(@steps, @table, @walk, end) }
 
@@ -33,6 +32,8 @@ internal fn build<T: Copy>(
 
     // The draft is a true account of the visits so far, with the loops that the marks say are open.
     invariant identical(draft.walk, walk) and draft.reaches(position)
+    invariant have_rows(draft.steps, draft.table.size)
+    invariant is_closed(draft.table)
     invariant open.size == still_open(marks[..position])
 
     // The open loops start in order. The first two lines are simple enough to remove fold's guard.
@@ -106,8 +107,8 @@ fn Draft.add(edit self, take visit: Visit<T>) {
 }
 
 // Moves a loop's steps to the table, and leaves a side trip in their place. The draft has
-// the visits before end.
-fn Draft.fold(edit self, closed: OpenLoop, back_at: Size, end: Size) {
+// the visits before end. It's inline so that build can see that the new side trip has a row.
+inline fn Draft.fold(edit self, closed: OpenLoop, back_at: Size, end: Size) {
   require closed.first_step <= @steps.size
   proved require @reaches(end)
 

@@ -42,7 +42,7 @@ pub type Trail<T> {
   pub readonly original: ProofOnly<List<T>>,
   pub readonly costs: ProofOnly<List<Int>>,
   pub readonly kept: ProofOnly<List<Bool>>,
-} where have_rows(steps, table.size) and table.all(inside => have_rows(inside, table.size))
+} where have_rows(steps, table.size) and is_closed(table)
   claim identical(@original, @walk.items) and @costs == @walk.costs
   claim accounts_for(@steps, @table, @walk, @original.size)
   claim identical(visits_in(@steps), selected(@original, @kept))
@@ -92,7 +92,7 @@ pub fn Trail.steps_in(self, trip: SideTrip) -> [Step<T>] {
 pub fn Trail.outline(self) -> List<Line<T>> {
   claim identical(visits_on(result), @original)
 
-  var lines = List<Line<T>>(), waiting = @lines_in_reverse(@steps, 0)
+  var lines = List<Line<T>>(), waiting = @lines_in_reverse(none, 0)
   spec var done = 0
   while waiting.pop() is some(line) {
     invariant waiting.all(entry => entry.depth <= lines.size and entry.step.rank() <= @table.size)
@@ -106,9 +106,7 @@ pub fn Trail.outline(self) -> List<Line<T>> {
     decreases (@original.size - done, if waiting.last() is some(top) { top.step.rank() } else { 0 })
 
     lines.push(line)
-    if line.step is :side_trip(trip) {
-      waiting.append(@lines_in_reverse(@steps_in(trip), line.depth + 1))
-    }
+    if line.step is :side_trip(trip) { waiting.append(@lines_in_reverse(trip, line.depth + 1)) }
 
     spec done = if line.step is :visit(_) { done + 1 } else { done }
   }
@@ -116,13 +114,16 @@ pub fn Trail.outline(self) -> List<Line<T>> {
   lines
 }
 
-fn Trail.lines_in_reverse(self, steps: [Step<T>], depth: Size) -> List<Line<T>> {
-  require have_rows(steps, @table.size)
+// Returns the lines for a side trip's own steps, or with no side trip for the direct trail's.
+fn Trail.lines_in_reverse(self, inside: SideTrip?, depth: Size) -> List<Line<T>> {
+  require if inside is some(trip) { trip.row < @table.size }
 
+  spec level = if inside is some(trip) { @table[trip.row] } else { @steps }
   claim result.all(line => line.depth == depth and line.step.rank() <= @table.size)
-  claim result.size == steps.size
-  claim every i, line in result { identical(line.step, steps[steps.size - 1 - i]) }
+  claim result.size == level.size
+  claim every i, line in result { identical(line.step, level[level.size - 1 - i]) }
 
+  steps = if inside is some(trip) { @steps_in(trip) } else { @steps }
   var lines = List<Line<T>>()
   for step in reverse steps { lines.push(Line { depth, step }) }
   lines
@@ -190,3 +191,8 @@ fn Step.rank(self) -> Int {
 
 // Whether a table of this size has a row for each side trip among the steps.
 fn have_rows<T>(steps: [Step<T>], size: Size) -> Bool { steps.all(step => step.rank() <= size) }
+
+// Whether the table has every row that its own steps refer to.
+fn is_closed<T>(table: [List<Step<T>>]) -> Bool {
+  table.all(inside => have_rows(inside, table.size))
+}

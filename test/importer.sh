@@ -24,6 +24,9 @@ fn main() {
   urls: List<Text> = ["a", "b", "a", "c"]
   Console.print(detours.erase_loops(urls, url => url).restore().join(" "))
 
+  out_and_back = List.filled_by(200_001, i => min(i, 200_000 - i))
+  Console.print("{detours.erase_loops(out_and_back, place => place).side_trips().size}")
+
   // No proof can follow a closure that has effects.
   views = urls.map(page => View { page, zoom: 1.5 })
   timed = detours.erase_loops(views, view => (view.page, 0), cost: _ => Random.below(9))
@@ -33,4 +36,7 @@ END
 
 stet release
 out/main > printed
-printf 'a c\n2\na b a c\nb\n' | diff - printed
+printf 'a c\n2\na b a c\n100000\nb\n' | diff - printed
+
+# A development build runs even the contracts that are proved, and complains of a slow one.
+stet run 2>&1 | diff - printed

@@ -89,6 +89,7 @@ internal fn build<T: Copy>(
     direct_cost,
     total_cost,
     table: draft.table,
+    visit_count: visits.size,
     walk: draft.walk,
     original: proof_only(visits),
     costs: proof_only(costs),

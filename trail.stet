@@ -35,6 +35,7 @@ pub type Trail<T> {
   pub readonly direct_cost: Int,
   pub readonly total_cost: Int,
   table: List<List<Step<T>>>,
+  visit_count: Size,
   walk: ProofOnly<Walk<T>>,
 
   // The list that the trail was made from, each visit's cost, and whether it's on the direct trail.
@@ -43,7 +44,7 @@ pub type Trail<T> {
   pub readonly costs: ProofOnly<List<Int>>,
   pub readonly kept: ProofOnly<List<Bool>>,
 } where have_rows(steps, table.size) and is_closed(table)
-  claim identical(@original, @walk.items) and @costs == @walk.costs
+  claim identical(@original, @walk.items) and @costs == @walk.costs and @visit_count == @walk.size()
   claim accounts_for(@steps, @table, @walk, @original.size)
   claim identical(visits_in(@steps), selected(@original, @kept))
   claim @total_cost == @costs.sum() and @total_cost == cost_of(@steps)
@@ -93,22 +94,24 @@ pub fn Trail.outline(self) -> List<Line<T>> {
   claim identical(visits_on(result), @original)
 
   var lines = List<Line<T>>(), waiting = @lines_in_reverse(none, 0)
-  spec var done = 0
-  while waiting.pop() is some(line) {
+
+  // Both loops are counted, so that an importer can see that they end without proving any claims.
+  // The invariants show that neither count cuts the outline short.
+  for done in 0..@visit_count {
     invariant waiting.all(entry => entry.depth <= lines.size and entry.step.rank() <= @table.size)
-    invariant 0 <= done <= @original.size and identical(visits_on(lines), @original[..done])
-    invariant done == if waiting.last() is some(top) { top.step.start() } else { @original.size }
-    invariant every i, entry in waiting {
-      is_true(entry.step, @table, @walk)
-        and entry.step.end() == if i == 0 { @original.size } else { waiting[i - 1].step.start() }
+    invariant @is_outlined_to(done, lines, waiting)
+
+    // Go into each side trip that starts here, as far as the next visit.
+    for entered in 0..@table.size + 1 {
+      invariant waiting.all(entry => entry.depth <= lines.size and entry.step.rank() <= @table.size)
+      invariant @is_outlined_to(done, lines, waiting)
+      invariant waiting.last() is some(top) and entered + top.step.rank() <= @table.size
+
+      line = waiting.pop() else break
+      lines.push(line)
+      :side_trip(trip) = line.step else break
+      waiting.append(@lines_in_reverse(trip, line.depth + 1))
     }
-
-    decreases (@original.size - done, if waiting.last() is some(top) { top.step.rank() } else { 0 })
-
-    lines.push(line)
-    if line.step is :side_trip(trip) { waiting.append(@lines_in_reverse(trip, line.depth + 1)) }
-
-    spec done = if line.step is :visit(_) { done + 1 } else { done }
   }
 
   lines

@@ -45,6 +45,17 @@ spec fn visits_on<T>(lines: [Line<T>]) -> [T] {
   lines.filter_map(line => if line.step is :visit(visit) { visit.item } else { none })
 }
 
+// Whether the lines have the first done visits, and the waiting ones, from last to first, the rest.
+spec fn Trail.is_outlined_to(self, done: Int, lines: [Line<T>], waiting: [Line<T>]) -> Bool {
+  0 <= done <= @original.size
+    and identical(visits_on(lines), @original[..done])
+    and done == (if waiting.last() is some(top) { top.step.start() } else { @original.size })
+    and every i, entry in waiting {
+      is_true(entry.step, @table, @walk)
+        and entry.step.end() == if i == 0 { @original.size } else { waiting[i - 1].step.start() }
+    }
+}
+
 spec fn cost_of<T>(steps: [Step<T>]) -> Int { steps.sum(step => step.cost()) }
 spec fn own_cost_of<T>(steps: [Step<T>]) -> Int { steps.sum(step => step.visit_cost()) }
 

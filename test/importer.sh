@@ -9,7 +9,7 @@ trap 'rm -rf "$folder"' EXIT
 stet new "$folder/importer" tool empty
 cd "$folder/importer"
 stet add "$package" local/detours > added
-if grep 'unproved guard' added; then exit 1; fi
+if grep -E 'unproved guard|may not terminate' added; then exit 1; fi
 
 cat > src/main.stet <<'END'
 import local/detours

@@ -129,6 +129,7 @@ inline fn Draft.fold(edit self, closed: OpenLoop, back_at: Size, end: Size) {
   erased = @steps.split_off(closed.first_step)
   start = erased[0].start()
   proof costs_match(erased, @table, @walk, start, end)
+  proof costs_split(erased)
   (cost, own_cost) = add_costs(erased)
   row = @table.size
   @steps.push(:side_trip(SideTrip {

@@ -78,7 +78,18 @@ pub fn Trail.detours(self) -> List<SideTrip> {
 
 // Returns the side trips at every depth, in the order they began. Their own costs and direct_cost
 // add up to total_cost.
-pub fn Trail.side_trips(self) -> List<SideTrip> { @outline().filter_map(line => line.step.trip()) }
+pub fn Trail.side_trips(self) -> List<SideTrip> {
+  claim @direct_cost + result.sum(trip => trip.own_cost) == @total_cost
+  claim every trip in result {
+    trip.start < trip.end <= @costs.size
+      and trip.cost == @costs[trip.start..trip.end].sum()
+      and trip.own_cost == own_cost_of(@steps_in(trip))
+  }
+
+  lines = @outline()
+  proof own_costs_match(lines)
+  lines.filter_map(line => line.step.trip())
+}
 
 // Returns a side trip's own visits and the side trips between them, in the order they happened.
 // The side trip has to be one of this trail's.
@@ -92,7 +103,10 @@ pub fn Trail.steps_in(self, trip: SideTrip) -> [Step<T>] {
 // own steps.
 pub fn Trail.outline(self) -> List<Line<T>> {
   claim identical(visits_on(result), @original)
+  claim every line in result { is_true(line.step, @table, @walk) }
+  claim @is_paid_by(result, [])
 
+  proof costs_split(@steps)
   var lines = List<Line<T>>(), waiting = @lines_in_reverse(none, 0)
 
   // Both loops are counted, so that an importer can see that they end without proving any claims.
@@ -100,11 +114,13 @@ pub fn Trail.outline(self) -> List<Line<T>> {
   for done in 0..@visit_count {
     invariant waiting.all(entry => entry.depth <= lines.size and entry.step.rank() <= @table.size)
     invariant @is_outlined_to(done, lines, waiting)
+    invariant @is_paid_by(lines, waiting)
 
     // Go into each side trip that starts here, as far as the next visit.
     for entered in 0..@table.size + 1 {
       invariant waiting.all(entry => entry.depth <= lines.size and entry.step.rank() <= @table.size)
       invariant @is_outlined_to(done, lines, waiting)
+      invariant @is_paid_by(lines, waiting)
       invariant waiting.last() is some(top) and entered + top.step.rank() <= @table.size
 
       line = waiting.pop() else break
@@ -125,6 +141,7 @@ fn Trail.lines_in_reverse(self, inside: SideTrip?, depth: Size) -> List<Line<T>>
   claim result.all(line => line.depth == depth and line.step.rank() <= @table.size)
   claim result.size == level.size
   claim every i, line in result { identical(line.step, level[level.size - 1 - i]) }
+  claim result.sum(line => line.step.trip_cost()) == level.sum(step => step.trip_cost())
 
   steps = if inside is some(trip) { @steps_in(trip) } else { @steps }
   var lines = List<Line<T>>()

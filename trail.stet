@@ -2,7 +2,7 @@
 //
 // Side trips can nest half as deep as the list is long. So a trail keeps their steps in one table,
 // and nothing here recurses, nor does copying, comparing or dropping a trail.
-part building, proofs/trail
+part building, proofs/trail, proofs/outline
 
 import ./loops { Mark, are_balanced, kept_by, still_open }
 import ./rules { is_affordable, selected }
@@ -86,7 +86,15 @@ pub fn Trail.side_trips(self) -> List<SideTrip> {
       and trip.own_cost == own_cost_of(@steps_in(trip))
   }
 
+  // A later side trip is either after an earlier one or inside it, so no two cross.
+  claim every j, later in result {
+    every i in 0..j {
+      comes_first(result[i].start, result[i].end, later.start, later.end)
+    }
+  }
+
   lines = @outline()
+  proof trips_keep_order(lines)
   proof own_costs_match(lines)
   lines.filter_map(line => line.step.trip())
 }
@@ -105,6 +113,7 @@ pub fn Trail.outline(self) -> List<Line<T>> {
   claim identical(visits_on(result), @original)
   claim every line in result { is_true(line.step, @table, @walk) }
   claim @is_paid_by(result, [])
+  claim are_in_order(result) and have_true_depths(result)
 
   proof costs_split(@steps)
   var lines = List<Line<T>>(), waiting = @lines_in_reverse(none, 0)
@@ -115,18 +124,29 @@ pub fn Trail.outline(self) -> List<Line<T>> {
     invariant waiting.all(entry => entry.depth <= lines.size and entry.step.rank() <= @table.size)
     invariant @is_outlined_to(done, lines, waiting)
     invariant @is_paid_by(lines, waiting)
+    invariant are_in_order(lines) and have_true_depths(lines) and may_come_next(lines, waiting)
 
     // Go into each side trip that starts here, as far as the next visit.
     for entered in 0..@table.size + 1 {
       invariant waiting.all(entry => entry.depth <= lines.size and entry.step.rank() <= @table.size)
       invariant @is_outlined_to(done, lines, waiting)
       invariant @is_paid_by(lines, waiting)
+      invariant are_in_order(lines) and have_true_depths(lines) and may_come_next(lines, waiting)
       invariant waiting.last() is some(top) and entered + top.step.rank() <= @table.size
 
       line = waiting.pop() else break
+      proof listing_keeps_order(lines, line, waiting)
       lines.push(line)
+      prove may_come_next(lines, waiting)
       :side_trip(trip) = line.step else break
-      waiting.append(@lines_in_reverse(trip, line.depth + 1))
+      inside = @lines_in_reverse(trip, line.depth + 1)
+      proof covering_is_ordered(@table[trip.row], trip.start, trip.end)
+      prove every entry in inside {
+        trip.start <= entry.step.start() and entry.step.end() <= trip.end
+      }
+
+      prove may_come_next(lines, inside)
+      waiting.append(inside)
     }
   }
 

@@ -43,26 +43,6 @@ spec fn visits_in<T>(steps: [Step<T>]) -> [T] {
   steps.filter_map(step => if step is :visit(visit) { visit.item } else { none })
 }
 
-spec fn visits_on<T>(lines: [Line<T>]) -> [T] {
-  lines.filter_map(line => if line.step is :visit(visit) { visit.item } else { none })
-}
-
-spec fn trips_on<T>(lines: [Line<T>]) -> [SideTrip] {
-  lines.filter_map(line => if line.step is :side_trip(trip) { trip } else { none })
-}
-
-// Whether the lines have the first done visits, and the waiting ones, from last to first, the rest.
-spec fn Trail.is_outlined_to(self, done: Int, lines: [Line<T>], waiting: [Line<T>]) -> Bool {
-  0 <= done <= @original.size
-    and identical(visits_on(lines), @original[..done])
-    and (every line in lines { is_true(line.step, @table, @walk) })
-    and done == (if waiting.last() is some(top) { top.step.start() } else { @original.size })
-    and every i, entry in waiting {
-      is_true(entry.step, @table, @walk)
-        and entry.step.end() == if i == 0 { @original.size } else { waiting[i - 1].step.start() }
-    }
-}
-
 spec fn cost_of<T>(steps: [Step<T>]) -> Int { steps.sum(step => step.cost()) }
 spec fn own_cost_of<T>(steps: [Step<T>]) -> Int { steps.sum(step => step.visit_cost()) }
 
@@ -72,12 +52,6 @@ spec fn Step.trip_cost(self) -> Int {
 
 spec fn Step.trip_own_cost(self) -> Int {
   if self is :side_trip(trip) { trip.own_cost } else { 0 }
-}
-
-// Whether the detours' cost is all there, as a listed side trip's own or as a waiting one's.
-spec fn Trail.is_paid_by(self, lines: [Line<T>], waiting: [Line<T>]) -> Bool {
-  lines.sum(line => line.step.trip_own_cost()) + waiting.sum(line => line.step.trip_cost())
-    == @total_cost - @direct_cost
 }
 
 // The steps that no open loop will erase.
@@ -91,12 +65,6 @@ proof fn costs_split<T>(steps: [Step<T>]) {
     == own_cost_of(steps) + steps.filter_map(step => step.trip()).sum(trip => trip.cost)
 
   if not steps.is_empty() { costs_split(steps[..steps.size - 1]) }
-}
-
-proof fn own_costs_match<T>(lines: [Line<T>]) {
-  claim trips_on(lines).sum(trip => trip.own_cost) == lines.sum(line => line.step.trip_own_cost())
-
-  if not lines.is_empty() { own_costs_match(lines[..lines.size - 1]) }
 }
 
 proof fn costs_match<T>(

@@ -15,15 +15,16 @@ internal fn build<T: Copy>(
   costs: [Int],
   dead_ends: [Bool],
   marks: [Mark],
+  places: [Size],
 ) -> Trail<T> {
   require visits.size == costs.size == dead_ends.size == marks.size
-  proved require are_balanced(marks)
+  proved require are_balanced(marks) and mark_real_loops(marks, places)
 
   claim if succeeds { identical(result.original, visits) and result.costs == costs }
-  claim if succeeds { result.kept == kept_by(marks) }
+  claim if succeeds { result.kept == kept_by(marks) and result.places == places }
   claim if is_affordable(costs) { succeeds }
 
-  spec walk = Walk<T> { items: visits, costs }
+  spec walk = Walk<T> { items: visits, costs, places }
   var draft = Draft<T> { steps: [], table: [], walk: proof_only(walk) }
   var open = List<OpenLoop>()
   spec kept = kept_by(marks)
@@ -44,6 +45,11 @@ internal fn build<T: Copy>(
         and every i in 0..j { open[i].first_step <= later.first_step }
     }
 
+    invariant every depth, entry in open {
+      stays_open(marks, entry.left_at, position) and marks[entry.left_at].depth == depth
+    }
+
+    invariant every entry in open { entry.begins_in(draft.steps) }
     invariant identical(visits_in(settled), selected(visits, kept[..position]))
     invariant own_cost_of(settled) == selected(costs, kept[..position]).sum()
 
@@ -60,10 +66,12 @@ internal fn build<T: Copy>(
     // This is mark.closes_loop, in a form that shows that a loop is open.
     if mark.depth < open.size {
       end = if mark.fate is :joins_loop_before { position + 1 } else { position }
+      prove are_paired(marks, open[open.size - 1].left_at, position)
       draft.fold(open.remove(open.size - 1), position, end)
     }
 
     prove open.size == mark.depth
+    prove every entry in open { entry.begins_in(draft.steps) }
     prove identical(visits_in(settled_steps(draft.steps, open)), visits_in(before))
     prove own_cost_of(settled_steps(draft.steps, open)) == own_cost_of(before)
     if mark.fate is :stays { draft.add(visit) }
@@ -93,6 +101,7 @@ internal fn build<T: Copy>(
     walk: draft.walk,
     original: proof_only(visits),
     costs: proof_only(costs),
+    places: proof_only(places),
     kept: proof_only(kept),
   }
 }
@@ -111,7 +120,8 @@ fn Draft.add(edit self, take visit: Visit<T>) {
 // the visits before end. It's inline so that build can see that the new side trip has a row.
 inline fn Draft.fold(edit self, closed: OpenLoop, back_at: Size, end: Size) {
   require closed.first_step <= @steps.size
-  proved require @reaches(end)
+  proved require @reaches(end) and back_at <= end <= back_at + 1
+  proved require closed.begins_in(@steps) and is_loop(@walk.places, closed.left_at, back_at)
 
   claim closed.first_step <= @steps.size
   claim if succeeds {

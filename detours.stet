@@ -45,6 +45,16 @@ pub fn erase_loops<T: Copy, K: Key + Copy>(
       and result.direct_cost + result.detours().sum(trip => trip.cost) == result.total_cost
   }
 
+  // The readers' claims are about the trail's numbers for the places, which match the keys.
+  spec keys = visits.map(key)
+  claim if succeeds {
+    result.places.size == visits.size and every i in 0..visits.size {
+      every j in 0..visits.size {
+        (result.places[i] == result.places[j]) == (keys[i] == keys[j])
+      }
+    }
+  }
+
   claim if is_affordable(visits.map(cost)) { succeeds }
 
   places = number_places(visits.map(key))
@@ -54,7 +64,7 @@ pub fn erase_loops<T: Copy, K: Key + Copy>(
     :backward => loops.mark_backward(places, essential)
   }
 
-  trail.build(visits, visits.map(cost), find_dead_ends(places, marks), marks)
+  trail.build(visits, visits.map(cost), find_dead_ends(places, marks), marks, places)
 }
 
 // The default for cost, with which a cost is a count of visits.

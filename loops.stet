@@ -7,7 +7,7 @@
 part proofs/loops
 
 import ./places { are_numbered, next_visits }
-import ./rules { is_direct_trail, is_needed, may_follow, holds_in_reverse }
+import ./rules { is_direct_trail, is_loop, is_needed, may_follow, holds_in_reverse }
 
 // A visit at either end of a loop stays where it is, or is erased along with that loop.
 pub type Fate = stays | joins_loop_before | joins_loop_after
@@ -43,6 +43,29 @@ pub spec fn still_open(marks: [Mark]) -> Int {
   if marks.last() is some(last) { last.open_after() } else { 0 }
 }
 
+// Whether a loop opens at start, and doesn't close before end.
+pub spec fn stays_open(marks: [Mark], start: Int, end: Int) -> Bool {
+  0 <= start < end <= marks.size
+    and marks[start].opens_loop
+    and every i in start + 1..end { marks[i].depth > marks[start].depth }
+}
+
+pub spec fn are_paired(marks: [Mark], start: Int, end: Int) -> Bool {
+  stays_open(marks, start, end)
+    and end < marks.size
+    and marks[end].closes_loop
+    and marks[end].depth == marks[start].depth
+}
+
+// Whether each loop that's marked is one that the visitor made.
+pub spec fn mark_real_loops(marks: [Mark], places: [Size]) -> Bool {
+  every end in 0..marks.size {
+    every start in 0..end {
+      if are_paired(marks, start, end) { is_loop(places, start, end) }
+    }
+  }
+}
+
 pub spec fn kept_by(marks: [Mark]) -> [Bool] { marks.map(mark => mark.is_direct()) }
 
 // Marks each visit, as erasing each loop when it closes would.
@@ -50,7 +73,7 @@ internal fn mark_forward(places: [Size], essential: [Bool]) -> List<Mark> {
   require are_numbered(places) and essential.size == places.size
 
   claim result.size == places.size
-  claim are_balanced(result)
+  claim are_balanced(result) and mark_real_loops(result, places)
   claim is_direct_trail(places, essential, kept_by(result))
 
   next = next_visits(places)
@@ -64,6 +87,11 @@ internal fn mark_forward(places: [Size], essential: [Bool]) -> List<Mark> {
     invariant are_balanced_so_far(marks) and ends.size == still_open(marks)
     invariant is_first_essential(essential, position, next_essential)
     invariant are_nested(ends, position, next_essential, places.size)
+    invariant mark_real_loops(marks, places)
+    invariant every i in 0..position {
+      if stays_open(marks, i, position) { ends.get(marks[i].depth) == next[i] }
+    }
+
     invariant every i in 0..position { not essential[i] or marks[i].is_direct() }
     invariant repeats_are_needed(places, essential, marks)
     invariant returns_are_foreseen(places, essential, marks, ends, root, next_essential)
@@ -121,14 +149,16 @@ internal fn mark_backward(places: [Size], essential: [Bool]) -> List<Mark> {
   require are_numbered(places) and essential.size == places.size
 
   claim result.size == places.size
-  claim are_balanced(result)
+  claim are_balanced(result) and mark_real_loops(result, places)
   claim is_direct_trail(places, essential, kept_by(result))
 
   var marks = mark_forward(places.reversed(), essential.reversed())
+  spec reversed_marks = marks
   spec reversed_kept = kept_by(marks)
   marks.reverse()
   for edit mark in marks { mark = mirrored(mark) }
   proof holds_in_reverse(places, essential, kept_by(marks), reversed_kept)
+  proof loops_hold_in_reverse(places, marks, reversed_marks)
   marks
 }
 

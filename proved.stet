@@ -1,5 +1,5 @@
 // This file is only here for its proofs, and the package's users can't import it.
-import ./detours { Direction, Trail }
+import ./detours { Direction, SideTrip, Trail }
 
 pub data Page { place: Int, cost: Int, is_essential: Bool }
 
@@ -20,7 +20,19 @@ pub fn erase_urls(urls: [Text], direction: Direction) -> Trail<Text> {
   detours.erase_loops(urls, url => url, direction: direction)
 }
 
-// The ways to read a trail that no claim above calls.
-pub fn count_findings(trail: Trail<Page>) -> Int {
-  trail.side_trips().size + trail.dead_ends().size
+// What the claims of erase_loops and side_trips come to, in terms of the caller's own list.
+pub fn side_trips_of(walk: [Page], direction: Direction) -> (Int, List<SideTrip>) {
+  claim if succeeds {
+    every trip in result.1 { trip.erases_a_loop(walk.map(page => page.place)) }
+  }
+
+  claim if succeeds {
+    result.0 + result.1.sum(trip => trip.own_cost) == walk.sum(page => page.cost)
+  }
+
+  trail = erase_any(walk, direction)
+  (trail.direct_cost, trail.side_trips())
 }
+
+// The way to read a trail that no claim above calls.
+pub fn count_dead_ends(trail: Trail<Page>) -> Int { trail.dead_ends().size }

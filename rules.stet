@@ -88,6 +88,13 @@ pub proof fn holds_in_reverse(
   }
 }
 
+// Whether the visitor left a place at the position left_at, and was next there at back_at.
+pub spec fn is_loop<P: Exact + Equal>(places: [P], left_at: Int, back_at: Int) -> Bool {
+  0 <= left_at < back_at < places.size
+    and places[back_at] == places[left_at]
+    and every i in left_at + 1..back_at { places[i] != places[left_at] }
+}
+
 // The items that are kept, in order.
 pub spec fn selected<T: Exact>(items: [T], kept: [Bool]) -> [T] {
   if kept.is_empty() or kept.size > items.size { return [] }

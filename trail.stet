@@ -4,8 +4,8 @@
 // and nothing here recurses, nor does copying, comparing or dropping a trail.
 part building, proofs/trail, proofs/outline
 
-import ./loops { Mark, are_balanced, kept_by, still_open }
-import ./rules { is_affordable, selected }
+import ./loops { Mark, are_balanced, are_paired, kept_by, mark_real_loops, stays_open, still_open }
+import ./rules { is_affordable, is_loop, selected }
 
 // One of the caller's visits, with its position in the original list and its cost.
 pub data Visit<T> { item: T, position: Size, cost: Int, is_dead_end: Bool }
@@ -24,6 +24,14 @@ pub type SideTrip {
 
 SideTrip is Equal
 
+// Whether the side trip leaves a place and comes back to it, and erases all that's between those
+// two visits and nothing outside them.
+pub spec fn SideTrip.erases_a_loop<P: Exact + Equal>(self, places: [P]) -> Bool {
+  is_loop(places, @left_at, @back_at)
+    and @left_at <= @start <= @left_at + 1
+    and @back_at <= @end <= @back_at + 1
+}
+
 pub type Step<T> = visit(Visit<T>) | side_trip(SideTrip)
 
 // A line of a trail's outline. Its depth counts the side trips that the step is inside.
@@ -38,13 +46,15 @@ pub type Trail<T> {
   visit_count: Size,
   walk: ProofOnly<Walk<T>>,
 
-  // The list that the trail was made from, each visit's cost, and whether it's on the direct trail.
-  // Only claims can read these.
+  // The list that the trail was made from, each visit's cost, a number for its place, and whether
+  // it's on the direct trail. Only claims can read these.
   pub readonly original: ProofOnly<List<T>>,
   pub readonly costs: ProofOnly<List<Int>>,
+  pub readonly places: ProofOnly<List<Size>>,
   pub readonly kept: ProofOnly<List<Bool>>,
 } where have_rows(steps, table.size) and is_closed(table)
-  claim identical(@original, @walk.items) and @costs == @walk.costs and @visit_count == @walk.size()
+  claim identical(@original, @walk.items) and @costs == @walk.costs and @places == @walk.places
+  claim @visit_count == @walk.size()
   claim accounts_for(@steps, @table, @walk, @original.size)
   claim identical(visits_in(@steps), selected(@original, @kept))
   claim @total_cost == @costs.sum() and @total_cost == cost_of(@steps)
@@ -68,6 +78,7 @@ pub fn Trail.direct<T: Copy>(self) -> List<T> {
 // total_cost.
 pub fn Trail.detours(self) -> List<SideTrip> {
   claim @direct_cost + result.sum(trip => trip.cost) == @total_cost
+  claim every trip in result { trip.erases_a_loop(@places) }
   claim every trip in result {
     trip.start < trip.end <= @costs.size and trip.cost == @costs[trip.start..trip.end].sum()
   }
@@ -80,6 +91,7 @@ pub fn Trail.detours(self) -> List<SideTrip> {
 // add up to total_cost.
 pub fn Trail.side_trips(self) -> List<SideTrip> {
   claim @direct_cost + result.sum(trip => trip.own_cost) == @total_cost
+  claim every trip in result { trip.erases_a_loop(@places) }
   claim every trip in result {
     trip.start < trip.end <= @costs.size
       and trip.cost == @costs[trip.start..trip.end].sum()

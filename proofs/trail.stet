@@ -3,7 +3,7 @@ part of trail
 
 // What a trail is an account of, with an entry in each list for each visit. This is an ordinary
 // record so that its items keep the limits of their type, which a proof's own list would forget.
-type Walk<T> { items: List<T>, costs: List<Int> } where items.size == costs.size
+type Walk<T> { items: List<T>, costs: List<Int>, places: List<Size> } where items.size == costs.size
 
 spec fn Walk.size(self) -> Int { @items.size }
 
@@ -22,6 +22,7 @@ spec fn is_true<T>(step: Step<T>, table: [List<Step<T>>], walk: Walk<T>) -> Bool
     :visit(visit) =>
       identical(visit.item, walk.items[visit.position]) and visit.cost == walk.costs[visit.position]
     :side_trip(trip) => trip.row < table.size
+      and trip.erases_a_loop(walk.places)
       and covers(table[trip.row], trip.start, trip.end)
       and trip.cost == walk.costs[trip.start..trip.end].sum()
       and trip.own_cost == own_cost_of(table[trip.row])
@@ -52,6 +53,14 @@ spec fn Step.trip_cost(self) -> Int {
 
 spec fn Step.trip_own_cost(self) -> Int {
   if self is :side_trip(trip) { trip.own_cost } else { 0 }
+}
+
+// Whether an open loop's steps begin with the visit that it left at, or just after that.
+spec fn OpenLoop.begins_in<T>(self, steps: [Step<T>]) -> Bool {
+  @first_step <= steps.size
+    and @left_at
+      <= (if @first_step == 0 { 0 } else { steps[@first_step - 1].end() })
+      <= @left_at + 1
 }
 
 // The steps that no open loop will erase.

@@ -236,3 +236,37 @@ test "the long walks do nest deeply" {
   found = detours.erase_loops(browse(1, 300), page => page.place)
   expect found.outline().any(line => line.depth > 20)
 }
+
+fn fits(costs: [Int]) -> Bool { Int.of(costs.sum(cost => i128(cost))) is not none }
+
+test "a walk is refused just when a total that it would report doesn't fit" {
+  direction = each(Direction.all)
+  extremes = [Int.min_value(), -1, 1, Int.max_value()]
+  positions = [0, 1, 2, 3, 4]
+  for places in all_walks(5) {
+    // Costs don't affect what's erased, so this says which visits each total is of.
+    shape = detours.erase_loops(positions, i => places[i], direction: direction)
+    for choice in 0..4.pow(5) {
+      costs = positions.map(i => extremes[choice / 4.pow(i) % 4])
+      all_fit = fits(costs)
+        and fits(shape.direct().map(i => costs[i]))
+        and shape.side_trips().all(trip => {
+          own = shape.steps_in(trip)
+            .filter_map(step => if step is :visit(visit) { costs[visit.item] } else { none })
+          fits(costs[trip.start..trip.end]) and fits(own)
+        })
+
+      found = detours.erase_loops(
+        positions,
+        i => places[i],
+        i => costs[i],
+        direction: direction,
+      ) catch _ {
+        expect not all_fit
+        continue
+      }
+
+      expect all_fit and i128(found.total_cost) == costs.sum(cost => i128(cost))
+    }
+  }
+}

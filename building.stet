@@ -10,6 +10,7 @@ type Draft<T> { steps: List<Step<T>>, table: List<List<Step<T>>>, walk: ProofOnl
 spec fn Draft.reaches(self, end: Int) -> Bool { accounts_for(@steps, @table, @walk, end) }
 
 // Adds the visits to a trail one by one, and folds each loop into a side trip as it closes.
+// Only the proofs read places.
 internal fn build<T: Copy>(
   visits: [T],
   costs: [Int],
@@ -45,6 +46,7 @@ internal fn build<T: Copy>(
         and every i in 0..j { open[i].first_step <= later.first_step }
     }
 
+    // Each open loop is one that the marks opened, and its steps begin where it left.
     invariant every depth, entry in open {
       stays_open(marks, entry.left_at, position) and marks[entry.left_at].depth == depth
     }

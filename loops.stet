@@ -87,12 +87,16 @@ internal fn mark_forward(places: [Size], essential: [Bool]) -> List<Mark> {
     invariant are_balanced_so_far(marks) and ends.size == still_open(marks)
     invariant is_first_essential(essential, position, next_essential)
     invariant are_nested(ends, position, next_essential, places.size)
+
+    // Each open loop will close at the next visit to its place, so those that closed are real.
     invariant mark_real_loops(marks, places)
     invariant every i in 0..position {
       if stays_open(marks, i, position) { ends.get(marks[i].depth) == next[i] }
     }
 
     invariant every i in 0..position { not essential[i] or marks[i].is_direct() }
+
+    // No place has been kept twice without need, and none will be.
     invariant repeats_are_needed(places, essential, marks)
     invariant returns_are_foreseen(places, essential, marks, ends, root, next_essential)
     invariant follows_so_far(places, marks) and is_last_kept(marks, last_kept)

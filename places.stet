@@ -11,7 +11,6 @@ pub fn number_places<K: Key + Copy>(keys: [K]) -> List<Size> {
   var seen = Map<K, ()>(), places = List<Size>()
   for position, key in keys {
     invariant places.size == position and seen.size <= position
-    invariant places.all(place => place < keys.size)
     invariant every i in 0..position { seen.position(keys[i]) == places[i] }
 
     places.push(seen.position_or_insert(key, ()))

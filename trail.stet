@@ -124,8 +124,8 @@ pub fn Trail.steps_in(self, trip: SideTrip) -> [Step<T>] {
 pub fn Trail.outline(self) -> List<Line<T>> {
   claim identical(visits_on(result), @original)
   claim every line in result { is_true(line.step, @table, @walk) }
-  claim @is_paid_by(result, [])
   claim are_in_order(result) and have_true_depths(result)
+  claim @direct_cost + result.sum(line => line.step.trip_own_cost()) == @total_cost
 
   proof costs_split(@steps)
   var lines = List<Line<T>>(), waiting = @lines_in_reverse(none, 0)

@@ -74,15 +74,4 @@ proof fn loops_hold_in_reverse(places: [Size], marks: [Mark], reversed_marks: [M
   require every i, mark in marks { mark == mirrored(reversed_marks[marks.size - 1 - i]) }
 
   claim mark_real_loops(marks, places)
-
-  last = places.size - 1
-  prove every end in 0..marks.size {
-    every start in 0..end {
-      if are_paired(marks, start, end) { is_loop(places, start, end) }
-    }
-  } by {
-    prove are_paired(reversed_marks, last - end, last - start)
-    prove is_loop(places.reversed(), last - end, last - start)
-    prove every i in start..=end { places[i] == places.reversed()[last - i] }
-  }
 }

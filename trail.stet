@@ -80,7 +80,9 @@ pub fn Trail.detours(self) -> List<SideTrip> {
   claim @direct_cost + result.sum(trip => trip.cost) == @total_cost
   claim every trip in result { trip.erases_a_loop(@places) }
   claim every trip in result {
-    trip.start < trip.end <= @costs.size and trip.cost == @costs[trip.start..trip.end].sum()
+    trip.start < trip.end <= @costs.size
+      and trip.cost == @costs[trip.start..trip.end].sum()
+      and trip.own_cost == own_cost_of(@steps_in(trip))
   }
 
   proof costs_split(@steps)

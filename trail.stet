@@ -131,6 +131,7 @@ pub fn Trail.outline(self) -> List<Line<T>> {
 
   proof costs_split(@steps)
   var lines = List<Line<T>>(), waiting = @lines_in_reverse(none, 0)
+  lines.reserve(@visit_count + @table.size)
 
   // Both loops are counted, so that an importer can see that they end without proving any claims.
   // The invariants show that neither count cuts the outline short.

@@ -11,8 +11,9 @@
 2. The direct trail starts where I started, ends where I ended, and never takes a step that I didn't take.
 3. A visit that I marked essential is never erased.
 4. The direct trail repeats a place only to keep an essential visit.
-5. The costs of the trail and its detours add up to my total, with nothing lost or counted twice.
+5. The costs of the trail and its detours add up to my total, with nothing lost or counted twice. So do the trail's cost and the own costs of the side trips at every depth.
 6. A long or deeply nested history never crashes or stalls my program.
+7. Every side trip is a loop that I really made: it leaves a place, and ends when I'm next there.
 
 ## Other rules
 - A second visit in a row to one place, such as a reload, is erased as a side trip with no dead end. A dead end that was reloaded counts once.

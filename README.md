@@ -72,9 +72,20 @@ These hold in both directions, for any places, costs and essential visits:
 - The direct trail is some of the visits, in order. It starts and ends at the original places, and only goes from one place to another if the visitor did.
 - Every essential visit is on the direct trail.
 - If the direct trail has two visits to a place, then an essential visit lies between them, or both are essential.
-- `total_cost` is the cost of all the visits, and `direct_cost` that of the direct trail. A detour costs what the visits in its range do, and the detours' costs and `direct_cost` add up to `total_cost`.
-- The call doesn't fail if no cost is negative and their total fits in an Int.
+- Every side trip, at any depth, is a loop: `back_at` is the next visit to the place that it left at `left_at`. It erases every visit between those two, and none outside them.
+- `total_cost` is the cost of all the visits, and `direct_cost` that of the direct trail. A side trip's `cost` is that of the visits in its range, and its `own_cost` that of the visits among its own steps.
+- `direct_cost` and the detours' costs add up to `total_cost`. So do `direct_cost` and the own costs at every depth.
+- `side_trips()` and `outline()` are in order: each entry is inside or after every entry before it. The outline has each visit once, and a line's `depth` counts the side trips around it.
+- `erase_loops` doesn't fail if no cost is negative and their total fits in an Int.
+- Every call ends, and no history makes the package panic or run out of stack.
 
-The proofs are checked for visits that have an Int key (proved.stet), and cover the calls that return.
+### Where the proofs stop
+- The rules about results are proved for the visits in proved.stet: records with an Int key and any cost, essential or not, and plain text with the defaults. Other types run the same code, and your release doesn't prove them again.
+- They don't cover running out of memory, or a `key`, `cost` or `is_essential` of yours that panics, never returns or has effects.
+- `steps_in` has to be given one of that trail's own side trips. A check at run time catches some others, and panics. Your code can't prove that check, so under `must not panic`, use `outline()`.
 
-The rest is only tested, against a slow model, on generated walks and on all those of six visits among four places: which loops each direction erases, how the side trips nest, where they leave and come back, the dead ends, and that the `own_cost`s and `direct_cost` add up to `total_cost`. test/large.stet runs walks of a million visits, with side trips nested half a million deep. Some indexes inside the package are checked at run time.
+## What's only tested
+- Which loops each direction erases, that a loop inside a side trip gets a side trip of its own, which of a loop's two ends stays, and the dead ends. These are compared with a slow model on every walk of up to nine visits, on every choice of essential visits among up to seven, and on generated walks, some with 300 visits and side trips over 20 deep.
+- That with negative or huge costs, `CostOverflow` comes only when a reported total doesn't fit.
+- That the time is in proportion to the list. test/large.stet runs walks of a million visits under a time limit, with side trips nested half a million deep. Nothing checks the memory.
+- That another program can add the package with no warning of a panic or an endless loop, and be released with its own types (test/importer.sh).

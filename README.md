@@ -85,7 +85,7 @@ These hold in both directions, for any places, costs and essential visits:
 - `steps_in` has to be given one of that trail's own side trips. A check at run time catches some others, and panics. Your code can't prove that check, so under `must not panic`, use `outline()`.
 
 ## What's only tested
-- Which loops each direction erases, that a loop inside a side trip gets a side trip of its own, which of a loop's two ends stays, and the dead ends. These are compared with a slow model on every walk of up to nine visits, on every choice of essential visits among up to seven, and on generated walks, some with 300 visits and side trips over 20 deep.
+- Which loops each direction erases, that a loop inside a side trip gets a side trip of its own, which of a loop's two ends stays, the dead ends, and that `side_trips()` and `detours()` don't leave out a side trip that costs nothing. These are compared with a slow model on every walk of up to nine visits, on every choice of essential visits among up to seven, and on generated walks, some with 300 visits and side trips over 20 deep.
 - That with negative or huge costs, `CostOverflow` comes only when a reported total doesn't fit.
 - That the time is in proportion to the list. test/large.stet runs walks of a million visits under a time limit, with side trips nested half a million deep. Nothing checks the memory.
 - That another program can add the package with no warning of a panic or an endless loop, and be released with its own types (test/importer.sh).

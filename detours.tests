@@ -124,6 +124,10 @@ test "of two side trips whose erased visits start together, the outer one is fir
   expect found.side_trips().map(trip => (trip.start, trip.end)) == [(1, 4), (1, 3)]
 }
 
+test "a side trip equals itself in another trail, whatever was erased before it" {
+  expect erased("a b a c d c").detours()[1] == erased("a b* a c d c").detours()[0]
+}
+
 test "putting the side trips back gives the original list" (
   visits: List<u8>,
   direction: Direction,

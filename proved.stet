@@ -36,3 +36,10 @@ pub fn side_trips_of(walk: [Page], direction: Direction) -> (Int, List<SideTrip>
 
 // The way to read a trail that no claim above calls.
 pub fn count_dead_ends(trail: Trail<Page>) -> Int { trail.dead_ends().size }
+
+// Nothing hidden tells two side trips apart, so those from different trails can be compared.
+pub proof fn side_trips_are_what_they_say(a: SideTrip, b: SideTrip) {
+  claim (a == b)
+    == ((a.left_at, a.back_at, a.start, a.end, a.cost, a.own_cost)
+      == (b.left_at, b.back_at, b.start, b.end, b.cost, b.own_cost))
+}

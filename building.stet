@@ -27,6 +27,7 @@ internal fn build<T: Copy>(
 
   spec walk = Walk<T> { items: visits, costs, places }
   var draft = Draft<T> { steps: [], table: [], walk: proof_only(walk) }
+  draft.table.reserve(visits.size)
   var open = List<OpenLoop>()
   spec kept = kept_by(marks)
   for position, mark in marks {
@@ -34,6 +35,7 @@ internal fn build<T: Copy>(
 
     // The draft is a true account of the visits so far, with the loops that the marks say are open.
     invariant identical(draft.walk, walk) and draft.reaches(position)
+    invariant draft.table.size == position
     invariant have_rows(draft.steps, draft.table.size)
     invariant is_closed(draft.table)
     invariant open.size == still_open(marks[..position])
@@ -63,6 +65,7 @@ internal fn build<T: Copy>(
       is_dead_end: dead_ends[position],
     }
 
+    draft.table.push([])
     if mark.fate is :joins_loop_before { draft.add(visit) }
 
     // This is mark.closes_loop, in a form that shows that a loop is open.
@@ -99,7 +102,6 @@ internal fn build<T: Copy>(
     direct_cost,
     total_cost,
     table: draft.table,
-    visit_count: visits.size,
     walk: draft.walk,
     original: proof_only(visits),
     costs: proof_only(costs),
@@ -121,7 +123,8 @@ fn Draft.add(edit self, take visit: Visit<T>) {
 // Moves a loop's steps to the table, and leaves a side trip in their place. The draft has
 // the visits before end. It's inline so that build can see that the new side trip has a row.
 inline fn Draft.fold(edit self, closed: OpenLoop, back_at: Size, end: Size) {
-  require closed.first_step <= @steps.size
+  require closed.first_step <= @steps.size and back_at == @table.size - 1
+  proved require @table[back_at].is_empty()
   proved require @reaches(end) and back_at <= end <= back_at + 1
   proved require closed.begins_in(@steps) and is_loop(@walk.places, closed.left_at, back_at)
 
@@ -143,18 +146,9 @@ inline fn Draft.fold(edit self, closed: OpenLoop, back_at: Size, end: Size) {
   proof costs_match(erased, @table, @walk, start, end)
   proof costs_split(erased)
   (cost, own_cost) = add_costs(erased)
-  row = @table.size
-  @steps.push(:side_trip(SideTrip {
-    left_at: closed.left_at,
-    back_at,
-    start,
-    end,
-    cost,
-    own_cost,
-    row,
-  }))
-
-  @table.push(erased)
+  trip = SideTrip { left_at: closed.left_at, back_at, start, end, cost, own_cost }
+  @steps.push(:side_trip(trip))
+  @table[back_at] = erased
 }
 
 // Returns the cost of all the steps, and that of the visits alone. Costs may be negative, so a sum

@@ -19,7 +19,6 @@ pub type SideTrip {
   pub readonly end: Size,
   pub readonly cost: Int,      // This counts the nested side trips.
   pub readonly own_cost: Int,  // This leaves them out.
-  row: Size,                   // This is where the trail's table has its steps.
 }
 
 SideTrip is Equal
@@ -42,8 +41,9 @@ pub type Trail<T> {
   pub readonly steps: List<Step<T>>,
   pub readonly direct_cost: Int,
   pub readonly total_cost: Int,
+
+  // There's a row for each visit, with the steps of the side trip that came back there, if any.
   table: List<List<Step<T>>>,
-  visit_count: Size,
   walk: ProofOnly<Walk<T>>,
 
   // The list that the trail was made from, each visit's cost, a number for its place, and whether
@@ -54,7 +54,7 @@ pub type Trail<T> {
   pub readonly kept: ProofOnly<List<Bool>>,
 } where have_rows(steps, table.size) and is_closed(table)
   claim identical(@original, @walk.items) and @costs == @walk.costs and @places == @walk.places
-  claim @visit_count == @walk.size()
+  claim @table.size == @walk.size()
   claim accounts_for(@steps, @table, @walk, @original.size)
   claim identical(visits_in(@steps), selected(@original, @kept))
   claim @total_cost == @costs.sum() and @total_cost == cost_of(@steps)
@@ -116,9 +116,9 @@ pub fn Trail.side_trips(self) -> List<SideTrip> {
 // Returns a side trip's own visits and the side trips between them, in the order they happened.
 // The side trip has to be one of this trail's.
 pub fn Trail.steps_in(self, trip: SideTrip) -> [Step<T>] {
-  require trip.row < @table.size
+  require trip.back_at < @table.size
 
-  @table[trip.row]
+  @table[trip.back_at]
 }
 
 // Returns the steps at every depth in the order they began, so a side trip comes just before its
@@ -131,11 +131,11 @@ pub fn Trail.outline(self) -> List<Line<T>> {
 
   proof costs_split(@steps)
   var lines = List<Line<T>>(), waiting = @lines_in_reverse(none, 0)
-  lines.reserve(@visit_count + @table.size)
+  lines.reserve(@table.size + @table.count(row => not row.is_empty()))
 
   // Both loops are counted, so that an importer can see that they end without proving any claims.
   // The invariants show that neither count cuts the outline short.
-  for done in 0..@visit_count {
+  for done in 0..@table.size {
     invariant waiting.all(entry => entry.depth <= lines.size and entry.step.rank() <= @table.size)
     invariant @is_outlined_to(done, lines, waiting)
     invariant @is_paid_by(lines, waiting)
@@ -155,7 +155,7 @@ pub fn Trail.outline(self) -> List<Line<T>> {
       prove may_come_next(lines, waiting)
       :side_trip(trip) = line.step else break
       inside = @lines_in_reverse(trip, line.depth + 1)
-      proof covering_is_ordered(@table[trip.row], trip.start, trip.end)
+      proof covering_is_ordered(@table[trip.back_at], trip.start, trip.end)
       prove every entry in inside {
         trip.start <= entry.step.start() and entry.step.end() <= trip.end
       }
@@ -170,9 +170,9 @@ pub fn Trail.outline(self) -> List<Line<T>> {
 
 // Returns the lines for a side trip's own steps, or with no side trip for the direct trail's.
 fn Trail.lines_in_reverse(self, inside: SideTrip?, depth: Size) -> List<Line<T>> {
-  require if inside is some(trip) { trip.row < @table.size }
+  require if inside is some(trip) { trip.back_at < @table.size }
 
-  spec level = if inside is some(trip) { @table[trip.row] } else { @steps }
+  spec level = if inside is some(trip) { @table[trip.back_at] } else { @steps }
   claim result.all(line => line.depth == depth and line.step.rank() <= @table.size)
   claim result.size == level.size
   claim every i, line in result { identical(line.step, level[level.size - 1 - i]) }
@@ -241,7 +241,7 @@ fn Step.end(self) -> Int {
 
 // A row only refers to earlier ones, so a step's rank falls on the way into a side trip.
 fn Step.rank(self) -> Int {
-  if self is :side_trip(trip) { trip.row + 1 } else { 0 }
+  if self is :side_trip(trip) { trip.back_at + 1 } else { 0 }
 }
 
 // Whether a table of this size has a row for each side trip among the steps.

@@ -21,12 +21,12 @@ spec fn is_true<T>(step: Step<T>, table: [List<Step<T>>], walk: Walk<T>) -> Bool
   match step {
     :visit(visit) =>
       identical(visit.item, walk.items[visit.position]) and visit.cost == walk.costs[visit.position]
-    :side_trip(trip) => trip.row < table.size
+    :side_trip(trip) => trip.back_at < table.size
       and trip.erases_a_loop(walk.places)
-      and covers(table[trip.row], trip.start, trip.end)
+      and covers(table[trip.back_at], trip.start, trip.end)
       and trip.cost == walk.costs[trip.start..trip.end].sum()
-      and trip.own_cost == own_cost_of(table[trip.row])
-      and trip.cost == trip.own_cost + table[trip.row].sum(inner => inner.trip_cost())
+      and trip.own_cost == own_cost_of(table[trip.back_at])
+      and trip.cost == trip.own_cost + table[trip.back_at].sum(inner => inner.trip_cost())
   }
 }
 

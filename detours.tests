@@ -1,3 +1,6 @@
+import sim
+import tasks
+
 // A walk is written as words, such as "a b1 c b2". A word's first letter is its place, and a *
 // marks it as essential.
 fn erased(walk: Str, direction: Direction = :forward) -> Trail<Text> {
@@ -126,6 +129,14 @@ test "of two side trips whose erased visits start together, the outer one is fir
 
 test "a side trip equals itself in another trail, whatever was erased before it" {
   expect erased("a b a c d c").detours()[1] == erased("a b* a c d c").detours()[0]
+}
+
+test "steps_in refuses a side trip that only another trail has" {
+  // Both came back at the second b, but one erased "c b" and the other "b c".
+  trip = erased("a b c b d").detours()[0]
+  other = erased("a b c b d", :backward)
+  sim.allow_panics(1)
+  expect tasks.isolated(() => other.steps_in(trip).size) fails tasks.StopReport { .. }
 }
 
 test "putting the side trips back gives the original list" (

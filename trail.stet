@@ -118,6 +118,9 @@ pub fn Trail.side_trips(self) -> List<SideTrip> {
 pub fn Trail.steps_in(self, trip: SideTrip) -> [Step<T>] {
   require trip.back_at < @table.size
 
+  // Wherever the side trip came from, these are never the steps of some other one.
+  claim covers(result, trip.start, trip.end) and own_cost_of(result) == trip.own_cost
+
   @table[trip.back_at]
 }
 

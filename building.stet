@@ -5,7 +5,7 @@ part of trail
 type OpenLoop { left_at: Size, first_step: Size }
 
 // A trail that's being built.
-type Draft<T> { steps: List<Step<T>>, table: List<List<Step<T>>>, walk: ProofOnly<Walk<T>> }
+type Draft<T> { steps: List<Step<T>>, table: List<Row<T>>, walk: ProofOnly<Walk<T>> }
 
 spec fn Draft.reaches(self, end: Int) -> Bool { accounts_for(@steps, @table, @walk, end) }
 
@@ -65,7 +65,7 @@ internal fn build<T: Copy>(
       is_dead_end: dead_ends[position],
     }
 
-    draft.table.push([])
+    draft.table.push(Row {})
     if mark.fate is :joins_loop_before { draft.add(visit) }
 
     // This is mark.closes_loop, in a form that shows that a loop is open.
@@ -124,7 +124,7 @@ fn Draft.add(edit self, take visit: Visit<T>) {
 // the visits before end. It's inline so that build can see that the new side trip has a row.
 inline fn Draft.fold(edit self, closed: OpenLoop, back_at: Size, end: Size) {
   require closed.first_step <= @steps.size and back_at == @table.size - 1
-  proved require @table[back_at].is_empty()
+  proved require @table[back_at].trip is none
   proved require @reaches(end) and back_at <= end <= back_at + 1
   proved require closed.begins_in(@steps) and is_loop(@walk.places, closed.left_at, back_at)
 
@@ -148,7 +148,7 @@ inline fn Draft.fold(edit self, closed: OpenLoop, back_at: Size, end: Size) {
   (cost, own_cost) = add_costs(erased)
   trip = SideTrip { left_at: closed.left_at, back_at, start, end, cost, own_cost }
   @steps.push(:side_trip(trip))
-  @table[back_at] = erased
+  @table[back_at] = Row { trip, steps: erased }
 }
 
 // Returns the cost of all the steps, and that of the visits alone. Costs may be negative, so a sum

@@ -36,14 +36,15 @@ pub type Step<T> = visit(Visit<T>) | side_trip(SideTrip)
 // A line of a trail's outline. Its depth counts the side trips that the step is inside.
 pub data Line<T> { depth: Size, step: read Step<T> }
 
+// The side trip that came back at a visit, if one did, and its own steps.
+type Row<T> { trip: SideTrip? = none, steps: List<Step<T>> = [] }
+
 pub type Trail<T> {
   // The visits of the direct trail and the side trips between them, in the order they happened.
   pub readonly steps: List<Step<T>>,
   pub readonly direct_cost: Int,
   pub readonly total_cost: Int,
-
-  // There's a row for each visit, with the steps of the side trip that came back there, if any.
-  table: List<List<Step<T>>>,
+  table: List<Row<T>>,  // This has a row for each visit.
   walk: ProofOnly<Walk<T>>,
 
   // The list that the trail was made from, each visit's cost, a number for its place, and whether
@@ -113,15 +114,19 @@ pub fn Trail.side_trips(self) -> List<SideTrip> {
   lines.filter_map(line => line.step.trip())
 }
 
+// Whether the side trip equals one of this trail's, at any depth. It takes constant time.
+pub fn Trail.has(self, trip: SideTrip) -> Bool {
+  trip.back_at < @table.size and @table[trip.back_at].trip == trip
+}
+
 // Returns a side trip's own visits and the side trips between them, in the order they happened.
-// The side trip has to be one of this trail's.
 pub fn Trail.steps_in(self, trip: SideTrip) -> [Step<T>] {
-  require trip.back_at < @table.size
+  require @has(trip)
 
   // Wherever the side trip came from, these are never the steps of some other one.
   claim covers(result, trip.start, trip.end) and own_cost_of(result) == trip.own_cost
 
-  @table[trip.back_at]
+  @table[trip.back_at].steps
 }
 
 // Returns the steps at every depth in the order they began, so a side trip comes just before its
@@ -134,7 +139,7 @@ pub fn Trail.outline(self) -> List<Line<T>> {
 
   proof costs_split(@steps)
   var lines = List<Line<T>>(), waiting = @lines_in_reverse(none, 0)
-  lines.reserve(@table.size + @table.count(row => not row.is_empty()))
+  lines.reserve(@table.size + @table.count(row => row.trip is not none))
 
   // Both loops are counted, so that an importer can see that they end without proving any claims.
   // The invariants show that neither count cuts the outline short.
@@ -158,7 +163,7 @@ pub fn Trail.outline(self) -> List<Line<T>> {
       prove may_come_next(lines, waiting)
       :side_trip(trip) = line.step else break
       inside = @lines_in_reverse(trip, line.depth + 1)
-      proof covering_is_ordered(@table[trip.back_at], trip.start, trip.end)
+      proof covering_is_ordered(@table[trip.back_at].steps, trip.start, trip.end)
       prove every entry in inside {
         trip.start <= entry.step.start() and entry.step.end() <= trip.end
       }
@@ -175,13 +180,13 @@ pub fn Trail.outline(self) -> List<Line<T>> {
 fn Trail.lines_in_reverse(self, inside: SideTrip?, depth: Size) -> List<Line<T>> {
   require if inside is some(trip) { trip.back_at < @table.size }
 
-  spec level = if inside is some(trip) { @table[trip.back_at] } else { @steps }
+  spec level = if inside is some(trip) { @table[trip.back_at].steps } else { @steps }
   claim result.all(line => line.depth == depth and line.step.rank() <= @table.size)
   claim result.size == level.size
   claim every i, line in result { identical(line.step, level[level.size - 1 - i]) }
   claim result.sum(line => line.step.trip_cost()) == level.sum(step => step.trip_cost())
 
-  steps = if inside is some(trip) { @steps_in(trip) } else { @steps }
+  steps = if inside is some(trip) { @table[trip.back_at].steps } else { @steps }
   var lines = List<Line<T>>()
   for step in reverse steps { lines.push(Line { depth, step }) }
   lines
@@ -251,6 +256,4 @@ fn Step.rank(self) -> Int {
 fn have_rows<T>(steps: [Step<T>], size: Size) -> Bool { steps.all(step => step.rank() <= size) }
 
 // Whether the table has every row that its own steps refer to.
-fn is_closed<T>(table: [List<Step<T>>]) -> Bool {
-  table.all(inside => have_rows(inside, table.size))
-}
+fn is_closed<T>(table: [Row<T>]) -> Bool { table.all(row => have_rows(row.steps, table.size)) }

@@ -16,27 +16,31 @@ spec fn covers<T>(steps: [Step<T>], start: Int, end: Int) -> Bool {
 }
 
 // Whether a step says what the list does about the positions that it covers.
-spec fn is_true<T>(step: Step<T>, table: [List<Step<T>>], walk: Walk<T>) -> Bool {
+spec fn is_true<T>(step: Step<T>, table: [Row<T>], walk: Walk<T>) -> Bool {
   if not (step.start() < step.end() <= walk.size()) { return false }
   match step {
     :visit(visit) =>
       identical(visit.item, walk.items[visit.position]) and visit.cost == walk.costs[visit.position]
     :side_trip(trip) => trip.back_at < table.size
+      and table[trip.back_at].trip == trip
       and trip.erases_a_loop(walk.places)
-      and covers(table[trip.back_at], trip.start, trip.end)
+      and covers(table[trip.back_at].steps, trip.start, trip.end)
       and trip.cost == walk.costs[trip.start..trip.end].sum()
-      and trip.own_cost == own_cost_of(table[trip.back_at])
-      and trip.cost == trip.own_cost + table[trip.back_at].sum(inner => inner.trip_cost())
+      and trip.own_cost == own_cost_of(table[trip.back_at].steps)
+      and trip.cost == trip.own_cost + table[trip.back_at].steps.sum(inner => inner.trip_cost())
   }
 }
 
 // Whether the steps are a true account of the list up to end, at every depth.
-spec fn accounts_for<T>(steps: [Step<T>], table: [List<Step<T>>], walk: Walk<T>, end: Int) -> Bool {
+spec fn accounts_for<T>(steps: [Step<T>], table: [Row<T>], walk: Walk<T>, end: Int) -> Bool {
   0 <= end <= walk.size()
     and covers(steps, 0, end)
     and (every step in steps { is_true(step, table, walk) })
-    and every row, inside in table {
-      every step in inside { is_true(step, table, walk) and step.rank() <= row }
+    and every back_at, row in table {
+      every step in row.steps { is_true(step, table, walk) and step.rank() <= back_at }
+    }
+    and every row in table {
+      if row.trip is some(trip) { is_true(Step<T>.side_trip(trip), table, walk) }
     }
 }
 
@@ -76,13 +80,7 @@ proof fn costs_split<T>(steps: [Step<T>]) {
   if not steps.is_empty() { costs_split(steps[..steps.size - 1]) }
 }
 
-proof fn costs_match<T>(
-  steps: [Step<T>],
-  table: [List<Step<T>>],
-  walk: Walk<T>,
-  start: Int,
-  end: Int,
-) {
+proof fn costs_match<T>(steps: [Step<T>], table: [Row<T>], walk: Walk<T>, start: Int, end: Int) {
   require 0 <= start <= walk.size(), covers(steps, start, end)
   require every step in steps { is_true(step, table, walk) }
 

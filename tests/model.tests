@@ -205,6 +205,34 @@ test "every choice of essential visits among up to seven agrees with the model" 
   }
 }
 
+test "of the side trips of all short walks, a trail has just those that it lists" {
+  var trails = List<Trail<Page>>()
+  for places in [0, 1, 2, 3, 4, 5].flat_map(size => all_walks(size)) {
+    for essentials in 0..2.pow(places.size) {
+      for direction in Direction.all {
+        // Each shape comes with two sets of costs, so that some side trips differ only in those.
+        for price in [0, 1] {
+          trails.push(
+            detours.erase_loops(
+              pages_at(places, essentials),
+              page => page.place,
+              cost: page => price * page.cost,
+              is_essential: page => page.is_essential,
+              direction: direction,
+            )
+          )
+        }
+      }
+    }
+  }
+
+  every_trip = Set.of(trails.flat_map(found => found.side_trips()))
+  for found in trails {
+    own = found.side_trips()
+    for trip in every_trip { expect found.has(trip) == own.has(trip) }
+  }
+}
+
 // A visitor who heads out for half of the walk and back for the rest, and now and then reloads or
 // jumps to a nearby page. Places drawn evenly would close each loop before another could nest in
 // it.

@@ -55,6 +55,7 @@ pub fn erase_loops<T: Copy, K: Key + Copy>(
     }
   }
 
+  claim if succeeds { result.has_trips_among(result.steps) }
   claim if is_affordable(visits.map(cost)) { succeeds }
 
   places = number_places(visits.map(key))

@@ -79,7 +79,7 @@ pub fn Trail.direct<T: Copy>(self) -> List<T> {
 // total_cost.
 pub fn Trail.detours(self) -> List<SideTrip> {
   claim @direct_cost + result.sum(trip => trip.cost) == @total_cost
-  claim every trip in result { trip.erases_a_loop(@places) }
+  claim every trip in result { @has(trip) and trip.erases_a_loop(@places) }
   claim every trip in result {
     trip.start < trip.end <= @costs.size
       and trip.cost == @costs[trip.start..trip.end].sum()
@@ -94,7 +94,7 @@ pub fn Trail.detours(self) -> List<SideTrip> {
 // add up to total_cost.
 pub fn Trail.side_trips(self) -> List<SideTrip> {
   claim @direct_cost + result.sum(trip => trip.own_cost) == @total_cost
-  claim every trip in result { trip.erases_a_loop(@places) }
+  claim every trip in result { @has(trip) and trip.erases_a_loop(@places) }
   claim every trip in result {
     trip.start < trip.end <= @costs.size
       and trip.cost == @costs[trip.start..trip.end].sum()
@@ -119,12 +119,20 @@ pub fn Trail.has(self, trip: SideTrip) -> Bool {
   trip.back_at < @table.size and @table[trip.back_at].trip == trip
 }
 
+// Whether steps_in accepts each of the side trips among these steps.
+pub spec fn Trail.has_trips_among(self, steps: [Step<T>]) -> Bool {
+  every step in steps {
+    if step is :side_trip(trip) { @has(trip) }
+  }
+}
+
 // Returns a side trip's own visits and the side trips between them, in the order they happened.
 pub fn Trail.steps_in(self, trip: SideTrip) -> [Step<T>] {
   require @has(trip)
 
   // Wherever the side trip came from, these are never the steps of some other one.
   claim covers(result, trip.start, trip.end) and own_cost_of(result) == trip.own_cost
+  claim @has_trips_among(result)
 
   @table[trip.back_at].steps
 }
@@ -134,6 +142,10 @@ pub fn Trail.steps_in(self, trip: SideTrip) -> [Step<T>] {
 pub fn Trail.outline(self) -> List<Line<T>> {
   claim identical(visits_on(result), @original)
   claim every line in result { is_true(line.step, @table, @walk) }
+  claim every line in result {
+    if line.step is :side_trip(trip) { @has(trip) }
+  }
+
   claim are_in_order(result) and have_true_depths(result)
   claim @direct_cost + result.sum(line => line.step.trip_own_cost()) == @total_cost
 

@@ -12,6 +12,7 @@ stet add "$package" local/detours > added
 if grep -E 'unproved guard|may not terminate' added; then exit 1; fi
 
 cat > src/main.stet <<'END'
+import ./careful
 import local/detours
 
 data View { page: Text, zoom: F64 }
@@ -31,12 +32,27 @@ fn main() {
   views = urls.map(page => View { page, zoom: 1.5 })
   timed = detours.erase_loops(views, view => (view.page, 0), cost: _ => Random.below(9))
   Console.print(timed.dead_ends().map(view => view.page).join(" "))
+
+  careful.print_detours(urls)
+}
+END
+
+cat > src/careful.stet <<'END'
+must not panic
+
+import local/detours
+
+pub fn print_detours(urls: [Text]) {
+  trail = detours.erase_loops(urls, url => url)
+  for trip in trail.detours() {
+    if trail.has(trip) { Console.print("{trail.steps_in(trip).size}") }
+  }
 }
 END
 
 stet release
 out/main > printed
-printf 'a c\n2\na b a c\n100000\nb\n' | diff - printed
+printf 'a c\n2\na b a c\n100000\nb\n2\n' | diff - printed
 
 # A development build runs even the contracts that are proved, and complains of a slow one.
 stet run 2>&1 | diff - printed

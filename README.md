@@ -61,10 +61,11 @@ Here each letter is a place, `*` marks an essential visit, and side trips are in
 | `direct_cost`, `total_cost` | The cost of the direct trail, and of all the visits |
 | `restore()` | The original list, made by putting the side trips back |
 | `steps` | The direct trail with its detours in place, each step being `:visit(visit)` or `:side_trip(trip)` |
-| `steps_in(trip)` | The same for one of this trail's side trips |
+| `steps_in(trip)` | The same for one of this trail's side trips. It panics for any other |
+| `has(trip)` | Whether a side trip is one of this trail's, at any depth |
 | `outline()` | A line with a `depth` and a `step` for every step, so that you needn't recurse |
 
-A `Visit` has your `item`, its `position` in the list, its `cost` and `is_dead_end`. A `SideTrip` has the positions `left_at` and `back_at`, the range `start..end` that it erased, its `cost` with its nested side trips, and its `own_cost` without them.
+A `Visit` has your `item`, its `position` in the list, its `cost` and `is_dead_end`. A `SideTrip` has the positions `left_at` and `back_at`, the range `start..end` that it erased, its `cost` with its nested side trips, and its `own_cost` without them. Two side trips are equal if those six fields are, even if they're from different trails.
 
 ## What's proved
 These hold in both directions, for any places, costs and essential visits:
@@ -76,16 +77,19 @@ These hold in both directions, for any places, costs and essential visits:
 - `total_cost` is the cost of all the visits, and `direct_cost` that of the direct trail. A side trip's `cost` is that of the visits in its range, and its `own_cost` that of the visits among its own steps.
 - `direct_cost` and the detours' costs add up to `total_cost`. So do `direct_cost` and the own costs at every depth.
 - `side_trips()` and `outline()` are in order: each entry is inside or after every entry before it. The outline has each visit once, and a line's `depth` counts the side trips around it.
+- `steps_in` accepts every side trip that its trail gives you. The steps that it returns cover just that side trip's range, and the visits among them add up to its `own_cost`.
 - `erase_loops` doesn't fail if no cost is negative and their total fits in an Int.
 - Every call ends, and no history makes the package panic or run out of stack.
 
 ### Where the proofs stop
 - The rules about results are proved for the visits in proved.stet: records with an Int key and any cost, essential or not, and plain text with the defaults. Other types run the same code, and your release doesn't prove them again.
 - They don't cover running out of memory, or a `key`, `cost` or `is_essential` of yours that panics, never returns or has effects.
-- `steps_in` has to be given one of that trail's own side trips. A check at run time catches some others, and panics. Your code can't prove that check, so under `must not panic`, use `outline()`.
+- A side trip doesn't say which history it's from. If another history's trail has an equal one, its `steps_in` accepts yours, and returns that history's visits.
+- Your own guards may not be provable from these rules. Under `must not panic`, test `has(trip)` before `steps_in(trip)`, and write `views.get(trip.left_at)` in place of `views[trip.left_at]`.
 
 ## What's only tested
-- Which loops each direction erases, that a loop inside a side trip gets a side trip of its own, which of a loop's two ends stays, the dead ends, and that `side_trips()` and `detours()` don't leave out a side trip that costs nothing. These are compared with a slow model on every walk of up to nine visits, on every choice of essential visits among up to seven, and on generated walks, some with 300 visits and side trips over 20 deep.
+- Which loops each direction erases, that a loop inside a side trip gets a side trip of its own, which of a loop's two ends stays, the dead ends, the order of `detours()`, and that `detours()`, `side_trips()` and `outline()` neither leave out nor repeat a side trip that costs nothing. These are compared with a slow model on every walk of up to nine visits, on every choice of essential visits among up to seven, and on generated walks, some with 300 visits and side trips over 20 deep.
+- That `has` is false for every side trip that `side_trips()` doesn't list, on every pair of walks of up to five visits.
 - That with negative or huge costs, `CostOverflow` comes only when a reported total doesn't fit.
 - That the time is in proportion to the list. test/large.stet runs walks of a million visits under a time limit, with side trips nested half a million deep. Nothing checks the memory.
 - That another program can add the package with no warning of a panic or an endless loop, and be released with its own types (test/importer.sh).

@@ -100,6 +100,9 @@ expect erased("a b1 a b2").dead_ends() == ["b1"]
 // An essential visit isn't a dead end, even if the visitor turned back there.
 expect erased("a b* a").dead_ends().is_empty()
 
+// A loop that's kept for an essential visit has no dead end.
+expect erased("a b c* d b").dead_ends().is_empty()
+
 test "the outline has each side trip just before its steps" {
   found = erased("a b c b a d")
   lines = found.outline().map(line => match line.step {

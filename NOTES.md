@@ -1,11 +1,7 @@
 # Notes
 
 ## Open questions about the spec
-- **Which visit stays when a loop closes on an essential one?** The essential one does, and the earlier visit to that place is erased, since keeping both would repeat a place for no reason. So `a b c b* d` gives `a b* d`. If both are essential, both stay and what lay between them is erased.
-- **What is a dead end?** The spec doesn't say. Here it's a visit that didn't close a loop itself, and from which the visitor went straight back to close one. So `a b c b a` has just c. And `a b c* d b` has none, since a loop around an essential visit isn't erased.
-- **Who pays for a repeated visit?** The side trip does. Working forward, that's the visit that came back, and working backward it's the one that set out.
-- **May a cost be negative?** Yes, since the totals still add up.
-- **Should a side trip belong to one history?** Here it's a plain value, so that two trails can be compared. The price is that `steps_in` can't tell another history's side trip from its own, if their positions and costs are all the same. Telling them apart would take an id from the caller for each history.
+None.
 
 ## Rules that must always hold
 1. Putting the side trips back gives me my original list, exactly.
@@ -16,10 +12,28 @@
 6. A long or deeply nested history never crashes or stalls my program.
 7. Every side trip is a loop that I really made: it leaves a place, and ends when I'm next there.
 8. When I ask for a side trip's steps, I never get those of a different one.
+9. In a summary, the places' direct and erased costs add up to the total of all my histories, with nothing lost or counted twice. So do the direct cost and the places' side trips' own costs.
+10. A refused history or merge leaves no trace.
+11. Merging summaries gives the same answers as adding all their histories to one.
 
 ## Other rules
+### Trails
+- When a loop closes on an essential visit, that visit stays and the earlier one to its place is erased, so `a b c b* d` gives `a b* d`. If both are essential, both stay and what lay between them is erased.
+- A dead end is a visit that didn't close a loop itself, and from which the visitor went straight back to close one. So `a b c b a` has just c. Turning back past an essential visit makes none, as in `a b c* d b`, since that loop isn't erased.
+- The side trip pays for a repeated visit. Working forward, that's the visit that came back, and working backward it's the one that set out.
+- A cost may be negative.
+- A side trip is a plain value, and doesn't belong to one history. So `steps_in` accepts another history's side trip, if its positions and costs are all the same as those of one of its own.
 - A second visit in a row to one place, such as a reload, is erased as a side trip with no dead end. A dead end that was reloaded counts once.
 - A dead end is a visit and not a place, so its place may be on the direct trail too, as b is in `a b a b`.
 - The side trips from one place stand side by side, and don't nest in each other.
 - On the way to an essential visit to the same place, each side trip pays for the visit that set out, as in `[b c] [b d] b*`. After the last such visit, it pays for the one that came back. Between two of them, the direction decides: forward gives `b* [c] [b d] b*`, and backward `b* [c b] [d] b*`.
 - An empty list gives an empty trail that costs 0.
+
+### Summaries
+- Each history is erased just as it would be alone. Equal keys are the same place across histories, but no loop or link spans two of them. An empty history counts as a history, and changes nothing else.
+- A place is abandoned by a history that had a dead end there, and has that place nowhere on its direct trail. That counts once for the history.
+- A link is a move straight to a different place, in the order it happened, whichever direction erases the loops. A side trip's first move is a wrong turn, so a reload is a side trip but no wrong turn.
+- Places are listed by erased cost, and links by the cost of their wrong turns, highest first. Ties go to the one that was met first, and a summary that's merged in counts as met after the one that it joins.
+- Adding a history fails with `CostOverflow` if the history would fail alone, or if a figure that the summary would then report doesn't fit. Merging fails if such a figure doesn't fit. That goes for counts as well as costs, and nothing else is refused.
+- Only the figures at the end of a call have to fit. So a history is accepted even if its own cost at one place is too large for an Int, when the summary's negative cost there makes up for it. And a merge can succeed where adding its histories one by one would be refused partway.
+- A summary's memory grows with its different places and links, and not with the number of histories. Adding a history takes time in proportion to that history, however large the summary is.

@@ -10,6 +10,7 @@ import ./dead_ends { find_dead_ends }
 import ./loops
 import ./places { number_places }
 import ./rules { is_affordable, is_direct_trail, selected }
+import ./summary
 import ./trail
 
 pub type Trail<T> = trail.Trail<T>
@@ -18,6 +19,7 @@ pub type Visit<T> = trail.Visit<T>
 pub type SideTrip = trail.SideTrip
 pub type Line<T> = trail.Line<T>
 pub type CostOverflow = trail.CostOverflow
+pub type Summary<K: Key + Copy + Owned> = summary.Summary<K>
 
 // Forward erases each loop as it closes, and keeps the visit that arrived at a place. Backward
 // works from the end, and keeps the visit that left it for the last time.

@@ -1,11 +1,29 @@
-// Sums up many histories.
+// Sums up many histories, by place.
 import ./detours { Direction, erase_loops, never_essential, unit_cost }
+import ./figures { PlaceFigures, add_to, add_to_place }
+import ./tally { Described, Tally, tally_of }
 import ./trail { CostOverflow }
+
+// What happened at one place, over all of a summary's histories.
+pub data Place<K> {
+  key: K,
+  visits: Int,
+  histories: Int,    // The histories that visited it.
+  direct_cost: Int,  // The cost of its visits on direct trails.
+  erased_cost: Int,  // The cost of its other visits.
+  dead_ends: Int,
+  abandoned: Int,       // The histories with a dead end here, whose direct trail doesn't come here.
+  side_trips: Int,      // Those that left from it, at any depth, counting reloads.
+  side_trip_cost: Int,  // Their own costs, without the side trips nested in them.
+}
 
 pub type Summary<K: Key + Copy + Owned> {
   pub readonly histories: Int = 0,
   pub readonly total_cost: Int = 0,
   pub readonly direct_cost: Int = 0,
+
+  // A Map keeps its keys in the order they were met, which is what settles ties.
+  by_place: Map<K, PlaceFigures<Int>> = Map(),
 }
 
 // Returns a summary of no histories.
@@ -13,7 +31,7 @@ pub fn Summary.new() -> Summary<K> { Summary {} }
 
 // Erases one history's loops, as erase_loops would, and adds it to the summary. If it fails, the
 // summary is as it was.
-pub fn Summary.add<K, T: Copy>(
+pub fn Summary.add<K, T>(
   edit self,
   visits: [T],
   key: fn(T) -> K,
@@ -21,13 +39,56 @@ pub fn Summary.add<K, T: Copy>(
   is_essential: fn(T) -> Bool = never_essential,
   direction: Direction = :forward,
 ) fails CostOverflow {
-  trail = erase_loops(visits, key, cost, is_essential, direction)
-  histories = @histories.checked_add(1) else fail CostOverflow {}
-  total_cost = @total_cost.checked_add(trail.total_cost) else fail CostOverflow {}
-  direct_cost = @direct_cost.checked_add(trail.direct_cost) else fail CostOverflow {}
+  history = visits.map(visit => Described {
+    key: key(visit),
+    cost: cost(visit),
+    is_essential: is_essential(visit),
+  })
+
+  trail = erase_loops(
+    history,
+    visit => visit.key,
+    visit => visit.cost,
+    visit => visit.is_essential,
+    direction,
+  )
+
+  @include(tally_of(trail))
+}
+
+fn Summary.include(edit self, more: Tally<K>) fails CostOverflow {
+  histories = add_to(@histories, more.histories)
+  total_cost = add_to(@total_cost, more.total_cost)
+  direct_cost = add_to(@direct_cost, more.direct_cost)
+  places = more.places.map((key, figures) => (key, add_to_place(@by_place.get(key), figures)))
 
   // A failure doesn't undo edits, so nothing is changed until every figure is known to fit.
   @histories = histories
   @total_cost = total_cost
   @direct_cost = direct_cost
+  for (key, figures) in take places { @by_place.put(key, figures) }
+}
+
+// Returns a place's figures, or none if no history visited it.
+pub fn Summary.place(self, key: read K) -> Place<K>? { place_of(key, try @by_place.get(key)) }
+
+// Returns every place, with the highest erased cost first. Ties go to the one that was met first.
+pub fn Summary.places(self) -> List<Place<K>> {
+  var places = @by_place.map((key, figures) => place_of(key, figures))
+  places.sort_with((a, b) => a.erased_cost > b.erased_cost)
+  places
+}
+
+fn place_of<K: Copy>(key: K, figures: PlaceFigures<Int>) -> Place<K> {
+  Place {
+    key,
+    visits: figures.visits,
+    histories: figures.histories,
+    direct_cost: figures.direct_cost,
+    erased_cost: figures.erased_cost,
+    dead_ends: figures.dead_ends,
+    abandoned: figures.abandoned,
+    side_trips: figures.side_trips,
+    side_trip_cost: figures.side_trip_cost,
+  }
 }

@@ -1,5 +1,5 @@
 // Tries a summary as an importer would, on the cases of its ticket and on the edges of its rules.
-import detours { CostOverflow, Direction, Summary }
+import detours { CostOverflow, Direction, Place, Summary }
 
 // A history is written as words, such as "a b:10 c*". A word's first letter is its place, a number
 // after a colon is its cost, and a * marks it as essential.
@@ -23,37 +23,87 @@ fn totals(summary: Summary<Text>) -> (Int, Int, Int) {
   (summary.histories, summary.total_cost, summary.direct_cost)
 }
 
+fn place_line(place: Place<Text>) -> Text {
+  figures = (
+    place.visits,
+    place.histories,
+    place.direct_cost,
+    place.erased_cost,
+    place.dead_ends,
+    place.abandoned,
+    place.side_trips,
+    place.side_trip_cost,
+  )
+
+  "{place.key} {figures}"
+}
+
+fn places(summary: Summary<Text>) -> List<Text> { summary.places().map(place_line) }
+
+const least = Int.min_value()
 const most = Int.max_value()
 
 test "a summary starts empty, and an empty history only counts as a history" {
   summary = summary_of(List.filled(2, ""))
   expect totals(Summary<Text>()) == (0, 0, 0)
   expect totals(summary) == (2, 0, 0)
+  expect places(summary).is_empty()
 }
 
 test "three visitors are summed up" {
   summary = summary_of(["h:5 b:10 i:40 b:3 r:20", "h:4 b:6 r:30", "b:7 i:25 b:2 i:9"])
   expect totals(summary) == (3, 161, 91)
+  expect places(summary) == [
+    "i (3, 2, 9, 65, 2, 1, 0, 0)",
+    "b (5, 3, 23, 5, 0, 0, 2, 70)",
+    "h (2, 2, 9, 0, 0, 0, 0, 0)",
+    "r (2, 2, 50, 0, 0, 0, 0, 0)",
+  ]
+
+  expect summary.place("b") == summary.places()[1]
+  expect summary.place("z") is none
 }
 
 test "nested side trips are counted once" {
   summary = summary_of(["a:1 b:2 c:4 d:8 c:16 b:32 e:64"])
   expect totals(summary) == (1, 127, 67)
+  expect places(summary) == [
+    "b (2, 1, 2, 32, 0, 0, 1, 36)",
+    "c (2, 1, 0, 20, 0, 0, 1, 24)",
+    "d (1, 1, 0, 8, 1, 1, 0, 0)",
+    "a (1, 1, 1, 0, 0, 0, 0, 0)",
+    "e (1, 1, 64, 0, 0, 0, 0, 0)",
+  ]
 }
 
 test "a history can be erased backward" {
   summary = summary_of(["a:1 b:2 c:4 d:8 c:16 b:32 e:64"], :backward)
   expect totals(summary) == (1, 127, 97)
+  expect places(summary) == [
+    "c (2, 1, 0, 20, 0, 0, 1, 12)",
+    "d (1, 1, 0, 8, 1, 1, 0, 0)",
+    "b (2, 1, 32, 2, 0, 0, 1, 18)",
+    "a (1, 1, 1, 0, 0, 0, 0, 0)",
+    "e (1, 1, 64, 0, 0, 0, 0, 0)",
+  ]
 }
 
 test "a reload is a side trip, but neither a link nor a wrong turn" {
   summary = summary_of(["a a b b a b a c"])
   expect totals(summary) == (1, 8, 2)
+  expect places(summary)
+    == ["a (4, 1, 1, 3, 0, 0, 3, 5)", "b (3, 1, 0, 3, 2, 1, 1, 1)", "c (1, 1, 1, 0, 0, 0, 0, 0)"]
 }
 
 test "essential visits stay on the direct trail" {
   summary = summary_of(["a b c* d b", "b* c b*"])
   expect totals(summary) == (2, 8, 7)
+  expect places(summary) == [
+    "c (2, 2, 1, 1, 1, 1, 0, 0)",
+    "a (1, 1, 1, 0, 0, 0, 0, 0)",
+    "b (4, 2, 4, 0, 0, 0, 1, 1)",
+    "d (1, 1, 1, 0, 0, 0, 0, 0)",
+  ]
 }
 
 test "by default each visit costs one, none is essential and loops are erased forward" {
@@ -72,4 +122,26 @@ test "a history is refused if the total or the direct cost wouldn't fit" {
   var summary = summary_of(["a:{most}"])
   expect add(edit summary, each("b:0 b:1", "b:1 b:-1")) fails CostOverflow {}
   expect totals(summary) == (1, most, most)
+}
+
+test "a history is refused if one place's cost wouldn't fit, and leaves no trace" {
+  var summary = summary_of(["a:9223372036854775807 b:-10"])
+  expect add(edit summary, "c:1 a:1") fails CostOverflow {}
+  expect totals(summary) == (1, 9223372036854775797, 9223372036854775797)
+  expect summary.place("a")?.visits == 1
+  expect summary.place("c") is none
+
+  add(edit summary, "c:1")
+  expect totals(summary) == (2, 9223372036854775798, 9223372036854775798)
+}
+
+test "a history's cost at a place needn't fit by itself, if the summary's then does" {
+  history = "a*:{most} b*:-{most} a*:5"
+  expect summary_of([history]) fails CostOverflow {}
+  expect summary_of(["a:-5", history]).place("a")?.direct_cost == most
+}
+
+test "the lowest cost there is comes last" {
+  summary = summary_of(["a:0 a:{least}", "b:0", "c:0 c:{most}"])
+  expect summary.places().map(place => place.key) == ["c", "b", "a"]
 }

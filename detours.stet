@@ -21,6 +21,7 @@ pub type Line<T> = trail.Line<T>
 pub type CostOverflow = trail.CostOverflow
 pub type Summary<K: Key + Copy + Owned> = summary.Summary<K>
 pub type Place<K> = summary.Place<K>
+pub type Link<K> = summary.Link<K>
 
 // Forward erases each loop as it closes, and keeps the visit that arrived at a place. Backward
 // works from the end, and keeps the visit that left it for the last time.

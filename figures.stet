@@ -16,6 +16,9 @@ internal data PlaceFigures<N> {
   side_trip_cost: N,
 }
 
+// A link's figures, without its keys. Link says what each one is.
+internal data LinkFigures<N> { followed: N, wrong_turns: N, wrong_turn_cost: N }
+
 internal fn add_to_place(known: PlaceFigures<Int>?, more: PlaceFigures<i128>) -> PlaceFigures<Int> {
   PlaceFigures {
     visits: add_to(known?.visits, more.visits),
@@ -26,6 +29,14 @@ internal fn add_to_place(known: PlaceFigures<Int>?, more: PlaceFigures<i128>) ->
     abandoned: add_to(known?.abandoned, more.abandoned),
     side_trips: add_to(known?.side_trips, more.side_trips),
     side_trip_cost: add_to(known?.side_trip_cost, more.side_trip_cost),
+  }
+}
+
+internal fn add_to_link(known: LinkFigures<Int>?, more: LinkFigures<i128>) -> LinkFigures<Int> {
+  LinkFigures {
+    followed: add_to(known?.followed, more.followed),
+    wrong_turns: add_to(known?.wrong_turns, more.wrong_turns),
+    wrong_turn_cost: add_to(known?.wrong_turn_cost, more.wrong_turn_cost),
   }
 }
 

@@ -1,6 +1,6 @@
-// Sums up many histories, by place.
+// Sums up many histories, by place and by link.
 import ./detours { Direction, erase_loops, never_essential, unit_cost }
-import ./figures { PlaceFigures, add_to, add_to_place }
+import ./figures { LinkFigures, PlaceFigures, add_to, add_to_link, add_to_place }
 import ./tally { Described, Tally, tally_of }
 import ./trail { CostOverflow }
 
@@ -17,6 +17,11 @@ pub data Place<K> {
   side_trip_cost: Int,  // Their own costs, without the side trips nested in them.
 }
 
+// A move from one place straight to a different one, over all of a summary's histories. Its wrong
+// turns are the side trips, at any depth, whose first move it was. Their cost counts the side trips
+// nested in them, so different links' costs overlap, and shouldn't be totalled.
+pub data Link<K> { from: K, to: K, followed: Int, wrong_turns: Int, wrong_turn_cost: Int }
+
 pub type Summary<K: Key + Copy + Owned> {
   pub readonly histories: Int = 0,
   pub readonly total_cost: Int = 0,
@@ -24,6 +29,7 @@ pub type Summary<K: Key + Copy + Owned> {
 
   // A Map keeps its keys in the order they were met, which is what settles ties.
   by_place: Map<K, PlaceFigures<Int>> = Map(),
+  by_link: Map<(K, K), LinkFigures<Int>> = Map(),
 }
 
 // Returns a summary of no histories.
@@ -61,12 +67,14 @@ fn Summary.include(edit self, more: Tally<K>) fails CostOverflow {
   total_cost = add_to(@total_cost, more.total_cost)
   direct_cost = add_to(@direct_cost, more.direct_cost)
   places = more.places.map((key, figures) => (key, add_to_place(@by_place.get(key), figures)))
+  links = more.links.map((keys, figures) => (keys, add_to_link(@by_link.get(keys), figures)))
 
   // A failure doesn't undo edits, so nothing is changed until every figure is known to fit.
   @histories = histories
   @total_cost = total_cost
   @direct_cost = direct_cost
   for (key, figures) in take places { @by_place.put(key, figures) }
+  for (keys, figures) in take links { @by_link.put(keys, figures) }
 }
 
 // Returns a place's figures, or none if no history visited it.
@@ -77,6 +85,19 @@ pub fn Summary.places(self) -> List<Place<K>> {
   var places = @by_place.map((key, figures) => place_of(key, figures))
   places.sort_with((a, b) => a.erased_cost > b.erased_cost)
   places
+}
+
+// Returns a link's figures, or none if no history followed it.
+pub fn Summary.link(self, from: read K, to: read K) -> Link<K>? {
+  link_of(from, to, try @by_link.get((from, to)))
+}
+
+// Returns every link, with the highest cost of wrong turns first. Ties go to the one that was met
+// first.
+pub fn Summary.links(self) -> List<Link<K>> {
+  var links = @by_link.map(((from, to), figures) => link_of(from, to, figures))
+  links.sort_with((a, b) => a.wrong_turn_cost > b.wrong_turn_cost)
+  links
 }
 
 fn place_of<K: Copy>(key: K, figures: PlaceFigures<Int>) -> Place<K> {
@@ -90,5 +111,15 @@ fn place_of<K: Copy>(key: K, figures: PlaceFigures<Int>) -> Place<K> {
     abandoned: figures.abandoned,
     side_trips: figures.side_trips,
     side_trip_cost: figures.side_trip_cost,
+  }
+}
+
+fn link_of<K: Copy>(from: K, to: K, figures: LinkFigures<Int>) -> Link<K> {
+  Link {
+    from,
+    to,
+    followed: figures.followed,
+    wrong_turns: figures.wrong_turns,
+    wrong_turn_cost: figures.wrong_turn_cost,
   }
 }

@@ -1,5 +1,5 @@
 // Tries a summary as an importer would, on the cases of its ticket and on the edges of its rules.
-import detours { CostOverflow, Direction, Place, Summary }
+import detours { CostOverflow, Direction, Link, Place, Summary }
 
 // A history is written as words, such as "a b:10 c*". A word's first letter is its place, a number
 // after a colon is its cost, and a * marks it as essential.
@@ -40,6 +40,12 @@ fn place_line(place: Place<Text>) -> Text {
 
 fn places(summary: Summary<Text>) -> List<Text> { summary.places().map(place_line) }
 
+fn link_line(link: Link<Text>) -> Text {
+  "{link.from}>{link.to} {(link.followed, link.wrong_turns, link.wrong_turn_cost)}"
+}
+
+fn links(summary: Summary<Text>) -> List<Text> { summary.links().map(link_line) }
+
 const least = Int.min_value()
 const most = Int.max_value()
 
@@ -47,7 +53,7 @@ test "a summary starts empty, and an empty history only counts as a history" {
   summary = summary_of(List.filled(2, ""))
   expect totals(Summary<Text>()) == (0, 0, 0)
   expect totals(summary) == (2, 0, 0)
-  expect places(summary).is_empty()
+  expect places(summary).is_empty() and links(summary).is_empty()
 }
 
 test "three visitors are summed up" {
@@ -60,8 +66,12 @@ test "three visitors are summed up" {
     "r (2, 2, 50, 0, 0, 0, 0, 0)",
   ]
 
+  expect links(summary) == ["b>i (3, 2, 70)", "h>b (2, 0, 0)", "i>b (2, 0, 0)", "b>r (2, 0, 0)"]
+
   expect summary.place("b") == summary.places()[1]
   expect summary.place("z") is none
+  expect summary.link("b", "i") == summary.links()[0]
+  expect summary.link("r", "h") is none
 }
 
 test "nested side trips are counted once" {
@@ -73,6 +83,11 @@ test "nested side trips are counted once" {
     "d (1, 1, 0, 8, 1, 1, 0, 0)",
     "a (1, 1, 1, 0, 0, 0, 0, 0)",
     "e (1, 1, 64, 0, 0, 0, 0, 0)",
+  ]
+
+  expect links(summary) == [
+    "b>c (1, 1, 60)", "c>d (1, 1, 24)", "a>b (1, 0, 0)", "d>c (1, 0, 0)", "c>b (1, 0, 0)",
+    "b>e (1, 0, 0)",
   ]
 }
 
@@ -86,6 +101,11 @@ test "a history can be erased backward" {
     "a (1, 1, 1, 0, 0, 0, 0, 0)",
     "e (1, 1, 64, 0, 0, 0, 0, 0)",
   ]
+
+  expect links(summary) == [
+    "b>c (1, 1, 30)", "c>d (1, 1, 12)", "a>b (1, 0, 0)", "d>c (1, 0, 0)", "c>b (1, 0, 0)",
+    "b>e (1, 0, 0)",
+  ]
 }
 
 test "a reload is a side trip, but neither a link nor a wrong turn" {
@@ -93,6 +113,8 @@ test "a reload is a side trip, but neither a link nor a wrong turn" {
   expect totals(summary) == (1, 8, 2)
   expect places(summary)
     == ["a (4, 1, 1, 3, 0, 0, 3, 5)", "b (3, 1, 0, 3, 2, 1, 1, 1)", "c (1, 1, 1, 0, 0, 0, 0, 0)"]
+
+  expect links(summary) == ["a>b (2, 2, 5)", "b>a (2, 0, 0)", "a>c (1, 0, 0)"]
 }
 
 test "essential visits stay on the direct trail" {
@@ -104,6 +126,9 @@ test "essential visits stay on the direct trail" {
     "b (4, 2, 4, 0, 0, 0, 1, 1)",
     "d (1, 1, 1, 0, 0, 0, 0, 0)",
   ]
+
+  expect links(summary)
+    == ["b>c (2, 1, 1)", "a>b (1, 0, 0)", "c>d (1, 0, 0)", "d>b (1, 0, 0)", "c>b (1, 0, 0)"]
 }
 
 test "by default each visit costs one, none is essential and loops are erased forward" {
@@ -129,7 +154,7 @@ test "a history is refused if one place's cost wouldn't fit, and leaves no trace
   expect add(edit summary, "c:1 a:1") fails CostOverflow {}
   expect totals(summary) == (1, 9223372036854775797, 9223372036854775797)
   expect summary.place("a")?.visits == 1
-  expect summary.place("c") is none
+  expect summary.place("c") is none and summary.link("c", "a") is none
 
   add(edit summary, "c:1")
   expect totals(summary) == (2, 9223372036854775798, 9223372036854775798)
@@ -144,4 +169,16 @@ test "a history's cost at a place needn't fit by itself, if the summary's then d
 test "the lowest cost there is comes last" {
   summary = summary_of(["a:0 a:{least}", "b:0", "c:0 c:{most}"])
   expect summary.places().map(place => place.key) == ["c", "b", "a"]
+
+  turns = summary_of(["a:0 b:{least} a:0", "c:0 d:{most} c:0"])
+  expect turns.links().map(link => link.from) == ["c", "b", "d", "a"]
+}
+
+test "a history is refused if only a link's cost wouldn't fit" {
+  // The second wrong turn's cost is in a nested side trip, so it's at other places than the
+  // first's.
+  var summary = summary_of(["a:0 b:{most} a:0 c:-10"])
+  before = (totals(summary), places(summary), links(summary))
+  expect add(edit summary, "a:0 b:0 d:1 b:0 a:0") fails CostOverflow {}
+  expect (totals(summary), places(summary), links(summary)) == before
 }

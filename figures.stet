@@ -19,6 +19,27 @@ internal data PlaceFigures<N> {
 // A link's figures, without its keys. Link says what each one is.
 internal data LinkFigures<N> { followed: N, wrong_turns: N, wrong_turn_cost: N }
 
+internal fn widen_place(figures: PlaceFigures<Int>) -> PlaceFigures<i128> {
+  PlaceFigures {
+    visits: figures.visits,
+    histories: figures.histories,
+    direct_cost: figures.direct_cost,
+    erased_cost: figures.erased_cost,
+    dead_ends: figures.dead_ends,
+    abandoned: figures.abandoned,
+    side_trips: figures.side_trips,
+    side_trip_cost: figures.side_trip_cost,
+  }
+}
+
+internal fn widen_link(figures: LinkFigures<Int>) -> LinkFigures<i128> {
+  LinkFigures {
+    followed: figures.followed,
+    wrong_turns: figures.wrong_turns,
+    wrong_turn_cost: figures.wrong_turn_cost,
+  }
+}
+
 internal fn add_to_place(known: PlaceFigures<Int>?, more: PlaceFigures<i128>) -> PlaceFigures<Int> {
   PlaceFigures {
     visits: add_to(known?.visits, more.visits),

@@ -1,7 +1,9 @@
 // Sums up many histories, by place and by link.
 import ./detours { Direction, erase_loops, never_essential, unit_cost }
-import ./figures { LinkFigures, PlaceFigures, add_to, add_to_link, add_to_place }
-import ./tally { Described, Tally, tally_of }
+import ./figures {
+  LinkFigures, PlaceFigures, add_to, add_to_link, add_to_place, widen_link, widen_place,
+}
+import ./tally { Described, Tally, map_values, tally_of }
 import ./trail { CostOverflow }
 
 // What happened at one place, over all of a summary's histories.
@@ -62,6 +64,20 @@ pub fn Summary.add<K, T>(
   @include(tally_of(trail))
 }
 
+// Adds another summary's histories after this one's. If it fails, the summary is as it was.
+pub fn Summary.merge(edit self, other: Summary<K>) fails CostOverflow { @include(other.tally()) }
+
+fn Summary.tally(self) -> Tally<K> {
+  Tally {
+    histories: @histories,
+    total_cost: @total_cost,
+    direct_cost: @direct_cost,
+    places: map_values(@by_place, widen_place),
+    links: map_values(@by_link, widen_link),
+  }
+}
+
+// This is the only way that a summary changes, so adding and merging follow the same rules.
 fn Summary.include(edit self, more: Tally<K>) fails CostOverflow {
   histories = add_to(@histories, more.histories)
   total_cost = add_to(@total_cost, more.total_cost)

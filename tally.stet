@@ -106,7 +106,7 @@ fn LinkLog.figures(self) -> LinkFigures<i128> {
   }
 }
 
-fn map_values<K: Key + Copy, V, W>(table: Map<K, V>, change: fn(V) -> W) -> Map<K, W> {
+internal fn map_values<K: Key + Copy, V, W>(table: Map<K, V>, change: fn(V) -> W) -> Map<K, W> {
   var changed = Map<K, W>()
   changed.reserve(table.size)
   for key, value in table { changed[key] = change(value) }

@@ -46,6 +46,15 @@ fn link_line(link: Link<Text>) -> Text {
 
 fn links(summary: Summary<Text>) -> List<Text> { summary.links().map(link_line) }
 
+fn answers(summary: Summary<Text>) -> ((Int, Int, Int), List<Text>, List<Text>) {
+  (totals(summary), places(summary), links(summary))
+}
+
+fn merged(take summary: Summary<Text>, other: Summary<Text>) -> Summary<Text> {
+  summary.merge(other)
+  summary
+}
+
 const least = Int.min_value()
 const most = Int.max_value()
 
@@ -149,9 +158,14 @@ test "a history is refused if the total or the direct cost wouldn't fit" {
   expect totals(summary) == (1, most, most)
 }
 
-test "a history is refused if one place's cost wouldn't fit, and leaves no trace" {
+test "a history or a merge is refused if one place's cost wouldn't fit, and leaves no trace" {
   var summary = summary_of(["a:9223372036854775807 b:-10"])
-  expect add(edit summary, "c:1 a:1") fails CostOverflow {}
+  if each(true, false) {
+    expect add(edit summary, "c:1 a:1") fails CostOverflow {}
+  } else {
+    expect summary.merge(summary_of(["c:1 a:1"])) fails CostOverflow {}
+  }
+
   expect totals(summary) == (1, 9223372036854775797, 9223372036854775797)
   expect summary.place("a")?.visits == 1
   expect summary.place("c") is none and summary.link("c", "a") is none
@@ -178,7 +192,45 @@ test "a history is refused if only a link's cost wouldn't fit" {
   // The second wrong turn's cost is in a nested side trip, so it's at other places than the
   // first's.
   var summary = summary_of(["a:0 b:{most} a:0 c:-10"])
-  before = (totals(summary), places(summary), links(summary))
+  before = answers(summary)
   expect add(edit summary, "a:0 b:0 d:1 b:0 a:0") fails CostOverflow {}
-  expect (totals(summary), places(summary), links(summary)) == before
+  expect answers(summary) == before
+}
+
+test "a summary that's merged in loses ties to the one that it joins" {
+  first = summary_of(["a b", ""])
+  second = summary_of(["b a"])
+  a = "a (2, 2, 2, 0, 0, 0, 0, 0)"
+  b = "b (2, 2, 2, 0, 0, 0, 0, 0)"
+  expect answers(merged(first, second)) == ((3, 4, 4), [a, b], ["a>b (1, 0, 0)", "b>a (1, 0, 0)"])
+  expect answers(merged(second, first)) == ((3, 4, 4), [b, a], ["b>a (1, 0, 0)", "a>b (1, 0, 0)"])
+  expect answers(merged(first, Summary())) == answers(first)
+  expect answers(merged(second, Summary())) == answers(second)
+}
+
+test "ties after a merge go by when places and links were met, and not by how they were listed" {
+  var summary = merged(Summary(), summary_of(["a:0 b:0 c:1 b:0"]))
+  expect summary.places()[0].key == "c" and summary.links()[0].to == "c"
+
+  // This cancels the cost that put those first.
+  add(edit summary, "b:0 c:-1 b:0")
+  expect summary.places().map(place => place.key) == ["a", "b", "c"]
+  expect summary.links().map(link => link.from) == ["a", "b", "c"]
+}
+
+test "a merge is refused if a count wouldn't fit" {
+  // Merging a summary into itself doubles it. Here the histories run out first, or else the visits.
+  (history, doublings) = each(("", 62), ("a:0 a:0", 61))
+  var summary = summary_of([history])
+  for _ in 0..doublings { summary.merge(summary) }
+  expect summary.histories == 2.pow(doublings)
+
+  before = answers(summary)
+  expect summary.merge(summary) fails CostOverflow {}
+  expect answers(summary) == before
+}
+
+test "a merge only needs its final figures to fit" {
+  expect summary_of(["a:{most}", "a:1", "a:-1"]) fails CostOverflow {}
+  expect merged(summary_of(["a:{most}"]), summary_of(["a:1", "a:-1"])).total_cost == most
 }

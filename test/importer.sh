@@ -34,6 +34,16 @@ fn main() {
   Console.print(timed.dead_ends().map(view => view.page).join(" "))
 
   careful.print_detours(urls)
+
+  var summary = detours.Summary<Text>()
+  summary.add(views, view => view.page, cost: _ => Random.below(9))
+  summary.add(["a?1", "b", "a?2"], url => url.cut('?').0, direction: :backward)
+  Console.print("{summary.link("a", "b")?.wrong_turns else 0}")
+  careful.print_worst(summary, urls)
+
+  var deep = detours.Summary<(Int, Bool)>()
+  deep.add(out_and_back, place => (place, true))
+  Console.print("{deep.links().size}")
 }
 END
 
@@ -48,11 +58,19 @@ pub fn print_detours(urls: [Text]) {
     if trail.has(trip) { Console.print("{trail.steps_in(trip).size}") }
   }
 }
+
+pub fn print_worst(day: detours.Summary<Text>, urls: [Text]) {
+  var week = detours.Summary<Text>()
+  week.add(urls, url => url)
+  week.merge(day)
+  if week.links().first() is some(link) { Console.print("{link.from}>{link.to}") }
+  if week.place("b") is some(place) { Console.print("{place.abandoned} of {week.places().size}") }
+}
 END
 
 stet release
 out/main > printed
-printf 'a c\n2\na b a c\n100000\nb\n2\n' | diff - printed
+printf 'a c\n2\na b a c\n100000\nb\n2\n2\na>b\n3 of 3\n200000\n' | diff - printed
 
 # A development build runs even the contracts that are proved, and complains of a slow one.
 stet run 2>&1 | diff - printed

@@ -1,5 +1,5 @@
 // This file is only here for its proofs, and the package's users can't import it.
-import ./detours { Direction, SideTrip, Trail }
+import ./detours { Direction, SideTrip, Summary, Trail }
 
 pub data Page { place: Int, cost: Int, is_essential: Bool }
 
@@ -42,4 +42,13 @@ pub proof fn side_trips_are_what_they_say(a: SideTrip, b: SideTrip) {
   claim (a == b)
     == ((a.left_at, a.back_at, a.start, a.end, a.cost, a.own_cost)
       == (b.left_at, b.back_at, b.start, b.end, b.cost, b.own_cost))
+}
+
+// A summary's rules are proved for the same two kinds of visit.
+pub fn add_any(edit summary: Summary<Int>, walk: [Page], direction: Direction) {
+  summary.add(walk, page => page.place, page => page.cost, page => page.is_essential, direction)
+}
+
+pub fn add_urls(edit summary: Summary<Text>, urls: [Text], direction: Direction) {
+  summary.add(urls, url => url, direction: direction)
 }

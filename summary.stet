@@ -33,6 +33,10 @@ pub type Summary<K: Key + Copy + Owned> {
   by_place: Map<K, PlaceFigures<Int>> = Map(),
   by_link: Map<(K, K), LinkFigures<Int>> = Map(),
 }
+  // No cost is lost or counted twice, whether it's found by visit or by side trip.
+  claim @by_place.values().sum(place => place.direct_cost) == @direct_cost
+  claim @by_place.values().sum(place => place.erased_cost) == @total_cost - @direct_cost
+  claim @by_place.values().sum(place => place.side_trip_cost) == @total_cost - @direct_cost
 
 // Returns a summary of no histories.
 pub fn Summary.new() -> Summary<K> { Summary {} }
@@ -47,6 +51,11 @@ pub fn Summary.add<K, T>(
   is_essential: fn(T) -> Bool = never_essential,
   direction: Direction = :forward,
 ) fails CostOverflow {
+  claim if fails { identical(self, old self) }
+  claim if succeeds {
+    @histories == old @histories + 1 and @total_cost == old @total_cost + visits.sum(cost)
+  }
+
   history = visits.map(visit => Described {
     key: key(visit),
     cost: cost(visit),
@@ -65,9 +74,20 @@ pub fn Summary.add<K, T>(
 }
 
 // Adds another summary's histories after this one's. If it fails, the summary is as it was.
-pub fn Summary.merge(edit self, other: Summary<K>) fails CostOverflow { @include(other.tally()) }
+pub fn Summary.merge(edit self, other: Summary<K>) fails CostOverflow {
+  claim if fails { identical(self, old self) }
+  claim if succeeds {
+    @histories == old @histories + other.histories
+      and @total_cost == old @total_cost + other.total_cost
+      and @direct_cost == old @direct_cost + other.direct_cost
+  }
+
+  @include(other.tally())
+}
 
 fn Summary.tally(self) -> Tally<K> {
+  claim result.is_balanced()
+
   Tally {
     histories: @histories,
     total_cost: @total_cost,
@@ -79,6 +99,15 @@ fn Summary.tally(self) -> Tally<K> {
 
 // This is the only way that a summary changes, so adding and merging follow the same rules.
 fn Summary.include(edit self, more: Tally<K>) fails CostOverflow {
+  proved require more.is_balanced()
+
+  claim if fails { identical(self, old self) }
+  claim if succeeds {
+    @histories == old @histories + more.histories
+      and @total_cost == old @total_cost + more.total_cost
+      and @direct_cost == old @direct_cost + more.direct_cost
+  }
+
   histories = add_to(@histories, more.histories)
   total_cost = add_to(@total_cost, more.total_cost)
   direct_cost = add_to(@direct_cost, more.direct_cost)
@@ -89,7 +118,23 @@ fn Summary.include(edit self, more: Tally<K>) fails CostOverflow {
   @histories = histories
   @total_cost = total_cost
   @direct_cost = direct_cost
-  for (key, figures) in take places { @by_place.put(key, figures) }
+  spec staged = places
+  spec added = more.places.values()
+  for done, (key, figures) in take places {
+    invariant every i in done..staged.size {
+      @by_place.get(staged[i].0) == (old @by_place).get(staged[i].0)
+    }
+
+    invariant @by_place.values().sum(place => place.direct_cost)
+      == old @direct_cost + added[..done].sum(place => place.direct_cost)
+    invariant @by_place.values().sum(place => place.erased_cost)
+      == old @total_cost - old @direct_cost + added[..done].sum(place => place.erased_cost)
+    invariant @by_place.values().sum(place => place.side_trip_cost)
+      == old @total_cost - old @direct_cost + added[..done].sum(place => place.side_trip_cost)
+
+    @by_place.put(key, figures)
+  }
+
   for (keys, figures) in take links { @by_link.put(keys, figures) }
 }
 
@@ -98,6 +143,10 @@ pub fn Summary.place(self, key: read K) -> Place<K>? { place_of(key, try @by_pla
 
 // Returns every place, with the highest erased cost first. Ties go to the one that was met first.
 pub fn Summary.places(self) -> List<Place<K>> {
+  claim result.sum(place => place.direct_cost + place.erased_cost) == @total_cost
+  claim result.sum(place => place.direct_cost) == @direct_cost
+  claim @direct_cost + result.sum(place => place.side_trip_cost) == @total_cost
+
   var places = @by_place.map((key, figures) => place_of(key, figures))
   places.sort_with((a, b) => a.erased_cost > b.erased_cost)
   places

@@ -1,6 +1,8 @@
 // Works out what one history adds to a summary.
+part proofs/tally
+
 import ./figures { LinkFigures, PlaceFigures }
-import ./trail { Line, SideTrip, Trail, Visit }
+import ./trail { Line, SideTrip, Trail, Visit, count_visits, follow_on }
 
 // Figures that are ready to be added to a summary, with keys in the order they were met.
 internal data Tally<K: Key> {
@@ -9,6 +11,13 @@ internal data Tally<K: Key> {
   direct_cost: Int,
   places: Map<K, PlaceFigures<i128>>,
   links: Map<(K, K), LinkFigures<i128>>,
+}
+
+// Whether the places account for every cost, once by visit and once by side trip.
+internal spec fn Tally.is_balanced(self) -> Bool {
+  @places.values().sum(place => place.direct_cost) == @direct_cost
+    and @places.values().sum(place => place.erased_cost) == @total_cost - @direct_cost
+    and @places.values().sum(place => place.side_trip_cost) == @total_cost - @direct_cost
 }
 
 // One of the caller's visits, as their closures describe it.
@@ -27,13 +36,25 @@ data LinkLog { positions: List<Size> = [], wrong_turn_costs: List<Int> = [] }
 type Departures = Map<Size, List<SideTrip>>
 
 internal fn tally_of<K: Key + Copy + Owned>(trail: Trail<Described<K>>) -> Tally<K> {
+  claim result.is_balanced()
+  claim result.histories == 1
+    and result.total_cost == trail.total_cost
+    and result.direct_cost == trail.direct_cost
+
   departures = trail.side_trips().group_by(trip => trip.left_at)
   lines = trail.outline()
+  logs = log_places(lines, departures)
+  places = map_values(logs, log => log.figures())
+
+  spec trips = trail.side_trips()
+  proof departures_add_up(lines, trips, departures)
+  prove cost_leaving_before(trips, count_visits(lines)) == trips.sum(trip => trip.own_cost)
+  proof figures_match_logs(places.values(), logs.values())
   Tally {
     histories: 1,
     total_cost: trail.total_cost,
     direct_cost: trail.direct_cost,
-    places: map_values(log_places(lines, departures), log => log.figures()),
+    places,
     links: map_values(log_links(lines, departures), log => log.figures()),
   }
 }
@@ -42,8 +63,20 @@ fn log_places<K: Key + Copy + Owned>(
   lines: [Line<Described<K>>],
   departures: Departures,
 ) -> Map<K, PlaceLog> {
+  claim result.values().sum(log => log.direct_cost()) == lines.sum(line => line.direct_cost())
+  claim result.values().sum(log => log.erased_cost()) == lines.sum(line => line.erased_cost())
+  claim result.values().sum(log => log.side_trip_costs.sum())
+    == lines.sum(line => cost_leaving(line, departures))
+
   var logs = Map<K, PlaceLog>()
-  for line in lines {
+  for done, line in lines {
+    invariant logs.values().sum(log => log.direct_cost())
+      == lines[..done].sum(each => each.direct_cost())
+    invariant logs.values().sum(log => log.erased_cost())
+      == lines[..done].sum(each => each.erased_cost())
+    invariant logs.values().sum(log => log.side_trip_costs.sum())
+      == lines[..done].sum(each => cost_leaving(each, departures))
+
     :visit(visit) = line.step else continue
     edit log = logs.get_or_insert(visit.item.key, PlaceLog {})
     log.visits.push(Outcome {
@@ -84,6 +117,9 @@ fn log_links<K: Key + Copy + Owned>(
 }
 
 fn PlaceLog.figures(self) -> PlaceFigures<i128> {
+  claim result.direct_cost == @direct_cost() and result.erased_cost == @erased_cost()
+  claim result.side_trip_cost == @side_trip_costs.sum()
+
   dead_ends = @visits.count(visit => visit.is_dead_end)
   is_abandoned = dead_ends > 0 and not @visits.any(visit => visit.is_direct)
   PlaceFigures {
@@ -106,7 +142,13 @@ fn LinkLog.figures(self) -> LinkFigures<i128> {
   }
 }
 
-internal fn map_values<K: Key + Copy, V, W>(table: Map<K, V>, change: fn(V) -> W) -> Map<K, W> {
+internal fn map_values<K: Key + Copy, V: Copy, W: Copy>(
+  table: Map<K, V>,
+  change: fn(V) -> W,
+) -> Map<K, W> {
+  claim identical(result.keys(), table.keys())
+  claim identical(result.values(), table.values().map(change))
+
   var changed = Map<K, W>()
   changed.reserve(table.size)
   for key, value in table { changed[key] = change(value) }

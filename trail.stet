@@ -36,6 +36,15 @@ pub type Step<T> = visit(Visit<T>) | side_trip(SideTrip)
 // A line of a trail's outline. Its depth counts the side trips that the step is inside.
 pub data Line<T> { depth: Size, step: read Step<T> }
 
+// What a line costs if it's a visit on the direct trail, and if it's one that was erased.
+internal spec fn Line.direct_cost(self) -> Int {
+  if @depth == 0 { @step.visit_cost() } else { 0 }
+}
+
+internal spec fn Line.erased_cost(self) -> Int {
+  if @depth == 0 { 0 } else { @step.visit_cost() }
+}
+
 // The side trip that came back at a visit, if one did, and its own steps.
 type Row<T> { trip: SideTrip? = none, steps: List<Step<T>> = [] }
 
@@ -149,6 +158,11 @@ pub fn Trail.outline(self) -> List<Line<T>> {
   claim are_in_order(result) and have_true_depths(result)
   claim @direct_cost + result.sum(line => line.step.trip_own_cost()) == @total_cost
 
+  // A summary adds costs up from these lines.
+  claim follow_on(result) and count_visits(result) == @costs.size
+  claim result.sum(line => line.direct_cost()) == @direct_cost
+  claim result.sum(line => line.erased_cost()) == @total_cost - @direct_cost
+
   proof costs_split(@steps)
   var lines = List<Line<T>>(), waiting = @lines_in_reverse(none, 0)
   lines.reserve(@table.size + @table.count(row => row.trip is not none))
@@ -159,6 +173,8 @@ pub fn Trail.outline(self) -> List<Line<T>> {
     invariant waiting.all(entry => entry.depth <= lines.size and entry.step.rank() <= @table.size)
     invariant @is_outlined_to(done, lines, waiting)
     invariant @is_paid_by(lines, waiting)
+    invariant @is_split_by(lines, waiting)
+    invariant follow_on(lines) and count_visits(lines) == done
     invariant are_in_order(lines) and have_true_depths(lines) and may_come_next(lines, waiting)
 
     // Go into each side trip that starts here, as far as the next visit.
@@ -166,6 +182,8 @@ pub fn Trail.outline(self) -> List<Line<T>> {
       invariant waiting.all(entry => entry.depth <= lines.size and entry.step.rank() <= @table.size)
       invariant @is_outlined_to(done, lines, waiting)
       invariant @is_paid_by(lines, waiting)
+      invariant @is_split_by(lines, waiting)
+      invariant follow_on(lines) and count_visits(lines) == done
       invariant are_in_order(lines) and have_true_depths(lines) and may_come_next(lines, waiting)
       invariant waiting.last() is some(top) and entered + top.step.rank() <= @table.size
 
@@ -197,10 +215,20 @@ fn Trail.lines_in_reverse(self, inside: SideTrip?, depth: Size) -> List<Line<T>>
   claim result.size == level.size
   claim every i, line in result { identical(line.step, level[level.size - 1 - i]) }
   claim result.sum(line => line.step.trip_cost()) == level.sum(step => step.trip_cost())
+  claim result.sum(line => line.direct_cost()) == if depth == 0 { own_cost_of(level) } else { 0 }
+  claim result.sum(line => line.erased_cost()) == if depth == 0 { 0 } else { own_cost_of(level) }
 
   steps = if inside is some(trip) { @table[trip.back_at].steps } else { @steps }
   var lines = List<Line<T>>()
-  for step in reverse steps { lines.push(Line { depth, step }) }
+  for at, step in reverse steps {
+    spec done = own_cost_of(steps[at..])
+
+    invariant lines.sum(line => line.direct_cost()) == if depth == 0 { done } else { 0 }
+    invariant lines.sum(line => line.erased_cost()) == if depth == 0 { 0 } else { done }
+
+    lines.push(Line { depth, step })
+  }
+
   lines
 }
 
@@ -217,6 +245,10 @@ pub fn Trail.dead_ends<T: Copy>(self) -> List<T> {
 // Puts every side trip back where it was taken, which gives the original list.
 pub fn Trail.restore<T: Copy>(self) -> List<T> {
   claim identical(result, @original)
+
+  // erase_loops calls this in a claim, which needs to know that it returns.
+  claim never panics
+  claim terminates
 
   var items = List<T>()
   for line in @outline() {

@@ -28,6 +28,24 @@ spec fn Trail.is_paid_by(self, lines: [Line<T>], waiting: [Line<T>]) -> Bool {
     == @total_cost - @direct_cost
 }
 
+// Whether the visits' costs are all there, as a listed line's, a waiting one's or one inside that.
+spec fn Trail.is_split_by(self, lines: [Line<T>], waiting: [Line<T>]) -> Bool {
+  lines.sum(line => line.direct_cost()) + waiting.sum(line => line.direct_cost()) == @direct_cost
+    and lines.sum(line => line.erased_cost()) + waiting.sum(line => line.erased_cost())
+      == lines.sum(line => line.step.trip_own_cost())
+}
+
+internal spec fn count_visits<T>(lines: [Line<T>]) -> Int {
+  lines.count(line => line.step is :visit(_))
+}
+
+// Whether the visits among the lines have the positions 0, 1, 2 and so on.
+internal spec fn follow_on<T>(lines: [Line<T>]) -> Bool {
+  every i, line in lines {
+    if line.step is :visit(visit) { visit.position == count_visits(lines[..i]) }
+  }
+}
+
 // Whether the later range of visits is after start..end, or inside it.
 spec fn comes_first(start: Int, end: Int, later_start: Int, later_end: Int) -> Bool {
   end <= later_start or (start <= later_start and later_end <= end)

@@ -1,5 +1,7 @@
 // This file is only here for its proofs, and the package's users can't import it.
 import ./detours { Direction, SideTrip, Summary, Trail }
+import ./summary { adding_keeps_merge, merges_are_identical }
+import ./tally { tally_history }
 
 pub data Page { place: Int, cost: Int, is_essential: Bool }
 
@@ -45,10 +47,39 @@ pub proof fn side_trips_are_what_they_say(a: SideTrip, b: SideTrip) {
 }
 
 // A summary's rules are proved for the same two kinds of visit.
-pub fn add_any(edit summary: Summary<Int>, walk: [Page], direction: Direction) {
-  summary.add(walk, page => page.place, page => page.cost, page => page.is_essential, direction)
+pub fn add_any(edit totals: Summary<Int>, walk: [Page], direction: Direction) {
+  totals.add(walk, page => page.place, page => page.cost, page => page.is_essential, direction)
 }
 
-pub fn add_urls(edit summary: Summary<Text>, urls: [Text], direction: Direction) {
-  summary.add(urls, url => url, direction: direction)
+pub fn add_urls(edit totals: Summary<Text>, urls: [Text], direction: Direction) {
+  totals.add(urls, url => url, direction: direction)
 }
+
+pub data History { walk: List<Page>, direction: Direction }
+
+// If some histories can be added both to a week and to an empty day, then merging that day into the
+// week succeeds, and gives just what adding them did, down to the order that settles ties.
+pub fn merging_matches_adding(week: Summary<Int>, histories: [History]) -> ProofOnly<Bool> {
+  claim if succeeds { result }
+
+  var added = copy week, day = Summary<Int>()
+  for history in histories {
+    invariant added.is_merge_of(week, day)
+
+    spec old_added = added
+    spec old_day = day
+    added.add(history.walk, place_of, cost_of, is_essential, history.direction)
+    day.add(history.walk, place_of, cost_of, is_essential, history.direction)
+    spec more = tally_history(history.walk, place_of, cost_of, is_essential, history.direction)
+    proof adding_keeps_merge(week, old_day, old_added, more, day, added)
+  }
+
+  var merged = copy week
+  merged.merge(day) catch _ { return proof_only(false) }
+  proof merges_are_identical(merged, added, week, day)
+  proof_only(identical(merged, added))
+}
+
+fn place_of(page: Page) -> Int { page.place }
+fn cost_of(page: Page) -> Int { page.cost }
+fn is_essential(page: Page) -> Bool { page.is_essential }

@@ -1,9 +1,11 @@
 // Sums up many histories, by place and by link.
-import ./detours { Direction, erase_loops, never_essential, unit_cost }
+part summary_rules, proofs/summary
+
+import ./detours { Direction, never_essential, unit_cost }
 import ./figures {
   LinkFigures, PlaceFigures, add_to, add_to_link, add_to_place, widen_link, widen_place,
 }
-import ./tally { Described, Tally, map_values, tally_of }
+import ./tally { Tally, map_values, tally_history }
 import ./trail { CostOverflow }
 
 // What happened at one place, over all of a summary's histories.
@@ -56,37 +58,29 @@ pub fn Summary.add<K, T>(
     @histories == old @histories + 1 and @total_cost == old @total_cost + visits.sum(cost)
   }
 
-  history = visits.map(visit => Described {
-    key: key(visit),
-    cost: cost(visit),
-    is_essential: is_essential(visit),
-  })
+  // What a history adds doesn't depend on the summary, and it's added if there's room for it.
+  claim if succeeds {
+    @is_sum_of(old self, tally_history(visits, key, cost, is_essential, direction))
+  }
 
-  trail = erase_loops(
-    history,
-    visit => visit.key,
-    visit => visit.cost,
-    visit => visit.is_essential,
-    direction,
-  )
+  claim if tally_history(visits, key, cost, is_essential, direction) returns more {
+    succeeds == (old self).has_room_for(more)
+  }
 
-  @include(tally_of(trail))
+  @include(tally_history(visits, key, cost, is_essential, direction))
 }
 
 // Adds another summary's histories after this one's. If it fails, the summary is as it was.
 pub fn Summary.merge(edit self, other: Summary<K>) fails CostOverflow {
   claim if fails { identical(self, old self) }
-  claim if succeeds {
-    @histories == old @histories + other.histories
-      and @total_cost == old @total_cost + other.total_cost
-      and @direct_cost == old @direct_cost + other.direct_cost
-  }
+  claim if succeeds { @is_merge_of(old self, other) }
+  claim succeeds == (old self).has_room_to_merge(other)
 
   @include(other.tally())
 }
 
 fn Summary.tally(self) -> Tally<K> {
-  claim result.is_balanced()
+  claim result.is_balanced() and @has_figures_of(result)
 
   Tally {
     histories: @histories,
@@ -102,11 +96,8 @@ fn Summary.include(edit self, more: Tally<K>) fails CostOverflow {
   proved require more.is_balanced()
 
   claim if fails { identical(self, old self) }
-  claim if succeeds {
-    @histories == old @histories + more.histories
-      and @total_cost == old @total_cost + more.total_cost
-      and @direct_cost == old @direct_cost + more.direct_cost
-  }
+  claim if succeeds { @is_sum_of(old self, more) }
+  claim succeeds == (old self).has_room_for(more)
 
   histories = add_to(@histories, more.histories)
   total_cost = add_to(@total_cost, more.total_cost)
@@ -114,28 +105,40 @@ fn Summary.include(edit self, more: Tally<K>) fails CostOverflow {
   places = more.places.map((key, figures) => (key, add_to_place(@by_place.get(key), figures)))
   links = more.links.map((keys, figures) => (keys, add_to_link(@by_link.get(keys), figures)))
 
+  prove identical(places.map(entry => entry.0), more.places.keys())
+  prove identical(links.map(entry => entry.0), more.links.keys())
+
   // A failure doesn't undo edits, so nothing is changed until every figure is known to fit.
   @histories = histories
   @total_cost = total_cost
   @direct_cost = direct_cost
-  spec staged = places
-  spec added = more.places.values()
-  for done, (key, figures) in take places {
-    invariant every i in done..staged.size {
-      @by_place.get(staged[i].0) == (old @by_place).get(staged[i].0)
+  put_all(edit @by_place, places)
+  put_all(edit @by_link, links)
+
+  prove are_place_sums(@by_place, old @by_place, more.places)
+  prove are_link_sums(@by_link, old @by_link, more.links)
+  proof costs_add(@by_place, old @by_place, more.places)
+}
+
+// A key that's already in the table keeps its position, and new ones go last.
+fn put_all<K: Key + Copy, V: Copy + Equal>(edit table: Map<K, V>, take entries: List<(K, V)>) {
+  spec all = old entries
+  spec keys = all.map(entry => entry.0)
+  proved require are_distinct(keys)
+
+  claim identical(table.keys(), joined((old table).keys(), keys))
+  claim every entry in all { table.get(entry.0) == entry.1 }
+  claim every key: K { keys.has(key) or table.get(key) == (old table).get(key) }
+
+  for done, (key, value) in take entries {
+    invariant identical(table.keys(), joined((old table).keys(), keys[..done]))
+    invariant every i in 0..done { table.get(keys[i]) == all[i].1 }
+    invariant every other: K {
+      keys[..done].has(other) or table.get(other) == (old table).get(other)
     }
 
-    invariant @by_place.values().sum(place => place.direct_cost)
-      == old @direct_cost + added[..done].sum(place => place.direct_cost)
-    invariant @by_place.values().sum(place => place.erased_cost)
-      == old @total_cost - old @direct_cost + added[..done].sum(place => place.erased_cost)
-    invariant @by_place.values().sum(place => place.side_trip_cost)
-      == old @total_cost - old @direct_cost + added[..done].sum(place => place.side_trip_cost)
-
-    @by_place.put(key, figures)
+    table.put(key, value)
   }
-
-  for (keys, figures) in take links { @by_link.put(keys, figures) }
 }
 
 // Returns a place's figures, or none if no history visited it.

@@ -1,6 +1,7 @@
 // Works out what one history adds to a summary.
 part proofs/tally
 
+import ./detours { Direction, erase_loops }
 import ./figures { LinkFigures, PlaceFigures }
 import ./trail { Line, SideTrip, Trail, Visit, count_visits, follow_on }
 
@@ -21,7 +22,7 @@ internal spec fn Tally.is_balanced(self) -> Bool {
 }
 
 // One of the caller's visits, as their closures describe it.
-internal data Described<K> { key: K, cost: Int, is_essential: Bool }
+data Described<K> { key: K, cost: Int, is_essential: Bool }
 
 // What came of one visit.
 data Outcome { cost: Int, is_direct: Bool, is_dead_end: Bool }
@@ -35,7 +36,36 @@ data LinkLog { positions: List<Size> = [], wrong_turn_costs: List<Int> = [] }
 // The side trips at every depth, by the position of the visit at which they left.
 type Departures = Map<Size, List<SideTrip>>
 
-internal fn tally_of<K: Key + Copy + Owned>(trail: Trail<Described<K>>) -> Tally<K> {
+// Calls each of the caller's closures once for each visit, and fails if the history would alone.
+internal fn tally_history<T, K: Key + Copy + Owned>(
+  visits: [T],
+  key: fn(T) -> K,
+  cost: fn(T) -> Int,
+  is_essential: fn(T) -> Bool,
+  direction: Direction,
+) -> Tally<K> {
+  claim if succeeds {
+    result.is_balanced() and result.histories == 1 and result.total_cost == visits.sum(cost)
+  }
+
+  history = visits.map(visit => Described {
+    key: key(visit),
+    cost: cost(visit),
+    is_essential: is_essential(visit),
+  })
+
+  trail = erase_loops(
+    history,
+    visit => visit.key,
+    visit => visit.cost,
+    visit => visit.is_essential,
+    direction,
+  )
+
+  tally_of(trail)
+}
+
+fn tally_of<K: Key + Copy + Owned>(trail: Trail<Described<K>>) -> Tally<K> {
   claim result.is_balanced()
   claim result.histories == 1
     and result.total_cost == trail.total_cost

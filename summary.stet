@@ -150,6 +150,19 @@ pub fn Summary.places(self) -> List<Place<K>> {
   claim result.sum(place => place.direct_cost) == @direct_cost
   claim @direct_cost + result.sum(place => place.side_trip_cost) == @total_cost
 
+  // Each place is listed once, as it's looked up, and in order.
+  claim result.size == @by_place.size and every listed in result { @place(listed.key) == listed }
+  claim every j, later in result {
+    every i in 0..j {
+      ranks_above(
+        result[i].erased_cost,
+        @by_place.position(result[i].key),
+        later.erased_cost,
+        @by_place.position(later.key),
+      )
+    }
+  }
+
   var places = @by_place.map((key, figures) => place_of(key, figures))
   places.sort_with((a, b) => a.erased_cost > b.erased_cost)
   places
@@ -163,6 +176,19 @@ pub fn Summary.link(self, from: read K, to: read K) -> Link<K>? {
 // Returns every link, with the highest cost of wrong turns first. Ties go to the one that was met
 // first.
 pub fn Summary.links(self) -> List<Link<K>> {
+  claim result.size == @by_link.size
+    and every listed in result { @link(listed.from, listed.to) == listed }
+  claim every j, later in result {
+    every i in 0..j {
+      ranks_above(
+        result[i].wrong_turn_cost,
+        @by_link.position((result[i].from, result[i].to)),
+        later.wrong_turn_cost,
+        @by_link.position((later.from, later.to)),
+      )
+    }
+  }
+
   var links = @by_link.map(((from, to), figures) => link_of(from, to, figures))
   links.sort_with((a, b) => a.wrong_turn_cost > b.wrong_turn_cost)
   links

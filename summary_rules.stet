@@ -153,3 +153,10 @@ spec fn Summary.has_room_for(self, more: Tally<K>) -> Bool {
     and (every key, figures in more.places { place_sum(@by_place.get(key), figures).fits() })
     and every keys, figures in more.links { link_sum(@by_link.get(keys), figures).fits() }
 }
+
+// Whether one place or link is listed before another, given their costs and when each was met.
+spec fn ranks_above(cost: Int, met: Int?, other_cost: Int, other_met: Int?) -> Bool {
+  met is some(first)
+    and other_met is some(second)
+    and (cost > other_cost or (cost == other_cost and first < second))
+}

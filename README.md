@@ -1,5 +1,5 @@
 # detours
-A Stet package that erases the loops from a list of visited places. It leaves a direct trail, and a nested account of every side trip, with its dead ends and its cost.
+A Stet package that erases the loops from a list of visited places. It leaves a direct trail, and a nested account of every side trip, with its dead ends and its cost. A summary adds up many such lists, by place and by link.
 
 Add it to your project with `stet add PATH/TO/THIS/FOLDER local/detours`.
 
@@ -67,6 +67,70 @@ Here each letter is a place, `*` marks an essential visit, and side trips are in
 
 A `Visit` has your `item`, its `position` in the list, its `cost` and `is_dead_end`. A `SideTrip` has the positions `left_at` and `back_at`, the range `start..end` that it erased, its `cost` with its nested side trips, and its `own_cost` without them. Two side trips are equal if those six fields are, even if they're from different trails.
 
+## Summing up many visitors
+This finds a site's worst links, which are those whose wrong turns cost its visitors the most.
+
+```stet
+import local/detours
+
+data View { page: Text, seconds: Int }
+
+fn view(page: Str, seconds: Int) -> View { View { page, seconds } }
+
+fn main() {
+  histories: List<List<View>> = [
+    [view("home", 5), view("billing", 10), view("invoices", 40), view("billing", 3)],
+    [view("home", 4), view("billing", 6), view("plans", 20), view("billing", 2), view("home", 1)],
+    [view("billing", 7), view("invoices", 25), view("billing", 2), view("refunds", 9)],
+  ]
+
+  var summary = detours.Summary<Text>()
+  for views in histories { summary.add(views, key: seen => seen.page, cost: seen => seen.seconds) }
+
+  for link in summary.links().first_items(3) {
+    Console.print("{link.from} > {link.to}: {link.wrong_turn_cost} s")
+  }
+
+  // billing > invoices: 70 s
+  // home > billing: 29 s
+  // billing > plans: 22 s
+}
+```
+
+**The links' costs overlap, so don't total them.** A wrong turn's cost includes the side trips nested in it, so the 22 s above are also part of the 29 s. All the time that was lost is `total_cost - direct_cost`, which here is 99 s. The places' costs don't overlap, and may be totalled.
+
+| On a `Summary` | What it does |
+|-|-|
+| `add(visits, key, …)` | Erases one history's loops and adds it. It has the same arguments and defaults as `erase_loops` |
+| `merge(other)` | Adds another summary's histories after this one's, as days into a week |
+| `histories`, `total_cost`, `direct_cost` | The number of histories, the cost of all their visits, and that of their direct trails |
+| `places()` | Every place, with the highest `erased_cost` first |
+| `links()` | Every link, with the highest `wrong_turn_cost` first |
+| `place(key)`, `link(from, to)` | One place or link, or none if it was never met |
+
+Ties go to the one that was met first. Equal keys are the same place across histories, but no loop or link spans two of them. A summary keeps its keys, so their type can't borrow. For text, use `Summary<Text>`, and `key` may still return a `Str`.
+
+| A `Place` has its `key` and | What it counts |
+|-|-|
+| `visits`, `histories` | Its visits, and the histories that visited it |
+| `direct_cost`, `erased_cost` | The cost of its visits on direct trails, and of its other visits |
+| `dead_ends` | Its visits that were dead ends |
+| `abandoned` | The histories in which it had a dead end, and is nowhere on the direct trail |
+| `side_trips` | The side trips that left from it, at any depth, reloads included |
+| `side_trip_cost` | Those side trips' own costs, without the ones nested in them |
+
+A link is a move from one place straight to a different one, in the order it happened, whichever direction erases the loops. So a reload is no link, and no wrong turn.
+
+| A `Link` has its `from` and `to`, and | What it counts |
+|-|-|
+| `followed` | How often it was followed |
+| `wrong_turns` | The side trips, at any depth, whose first move it was |
+| `wrong_turn_cost` | Those side trips' costs, with the ones nested in them |
+
+`add` and `merge` fail with `CostOverflow` if a figure that the summary would then report doesn't fit in an Int, and `add` also if the history would fail alone. After a failure the summary is as it was, and still usable.
+
+A summary's memory grows with its different places and links, and `add` takes time in proportion to its history. With Int keys, 200,000 histories of ten random visits over 50,000 places take about a second and 100 MB, and with short Text keys about three times that. One history of a million deeply nested visits takes about a second, and 600 MB while it's being added.
+
 ## What's proved
 These hold in both directions, for any places, costs and essential visits:
 - Putting the side trips back gives the original list exactly.
@@ -81,8 +145,16 @@ These hold in both directions, for any places, costs and essential visits:
 - `erase_loops` doesn't fail if no cost is negative and their total fits in an Int.
 - Every call ends, and no history makes the package panic or run out of stack.
 
+And of a summary:
+- Each history that's added counts once, and adds the cost of all its visits to `total_cost`.
+- The places' direct and erased costs add up to `total_cost`, and their direct costs alone to `direct_cost`. `direct_cost` and the places' side trips' own costs add up to `total_cost` too.
+- A refused history or merge leaves the summary exactly as it was.
+- A merge adds up each figure of the two summaries, and is refused just when one of those sums doesn't fit. Once a history's own figures have been worked out, the same goes for adding it.
+- If some histories can be added both to a week and to an empty day, then merging that day into the week succeeds, and gives the same summary as adding them did, ties included.
+- `places()` and `links()` list each place and link once, with the figures that looking it up gives, and the highest cost first. Ties keep the order in which the summary took them in.
+
 ### Where the proofs stop
-- The rules about results are proved for the visits in proved.stet: records with an Int key and any cost, essential or not, and plain text with the defaults. Other types run the same code, and your release doesn't prove them again.
+- The rules about results are proved for the visits in proved.stet: records with an Int key and any cost, essential or not, and plain text with the defaults. That merging matches adding is proved for the records alone, and takes it that no code can see a Map's hash table. Other types run the same code, and your release doesn't prove them again.
 - They don't cover running out of memory, or a `key`, `cost` or `is_essential` of yours that panics, never returns or has effects.
 - A side trip doesn't say which history it's from. If another history's trail has an equal one, its `steps_in` accepts yours, and returns that history's visits.
 - Your own guards may not be provable from these rules. Under `must not panic`, test `has(trip)` before `steps_in(trip)`, and write `views.get(trip.left_at)` in place of `views[trip.left_at]`.
@@ -91,5 +163,7 @@ These hold in both directions, for any places, costs and essential visits:
 - Which loops each direction erases, that a loop inside a side trip gets a side trip of its own, which of a loop's two ends stays, the dead ends, the order of `detours()`, and that `detours()`, `side_trips()` and `outline()` neither leave out nor repeat a side trip that costs nothing. These are compared with a slow model on every walk of up to nine visits, on every choice of essential visits among up to seven, and on generated walks, some with 300 visits and side trips over 20 deep.
 - That `has` is false for every side trip that `side_trips()` doesn't list, on every pair of walks of up to five visits.
 - That with negative or huge costs, `CostOverflow` comes only when a reported total doesn't fit.
-- That the time is in proportion to the list. test/large.stet runs walks of a million visits under a time limit, with side trips nested half a million deep. Nothing checks the memory.
+- That the time is in proportion to the list. test/large.stet runs walks of a million visits under a time limit, with side trips nested half a million deep. Nothing checks a trail's memory.
+- What one history adds to each place and link, that it adds the direct cost that it has alone, which of its places and links count as met first, that each figure comes back under its own name, and that working its figures out fails only if it would fail alone. These are compared with a slow model on every history of up to five visits among three places, and on generated runs of adding and merging, some with extreme costs.
+- That `add` takes time in proportion to its history, and that more histories of the same places and links take no more memory. test/large_summary.stet adds 200,000 histories over 50,000 places, and one of a million visits, under a time limit.
 - That another program can add the package with no warning of a panic or an endless loop, and be released with its own types (test/importer.sh).

@@ -80,9 +80,6 @@ proof fn figure_adds<K: Key + Copy>(
     key => amount_among(earlier, earlier.size, key, narrow),
     key => amount_among(more, more.size, key, wide),
   )
-  prove sums.values()[..sums.size].sum(narrow) == sums.values().sum(narrow)
-  prove earlier.values()[..earlier.size].sum(narrow) == earlier.values().sum(narrow)
-  prove more.values()[..more.size].sum(wide) == more.values().sum(wide)
 }
 
 proof fn sum_splits<T: Exact>(items: [T], whole: fn(T) -> Int, a: fn(T) -> Int, b: fn(T) -> Int) {
@@ -147,8 +144,6 @@ internal proof fn merges_are_identical<K: Key + Copy + Owned>(
   claim identical(a, b)
 
   maps_go_by_entries()
-  prove every key: K { a.at_place(key) == b.at_place(key) }
-  prove every keys: (K, K) { a.at_link(keys) == b.at_link(keys) }
   prove every i, key in a.by_place.keys() { a.by_place.value_at(i) == b.by_place.value_at(i) } by {
     prove a.at_place(key) == b.at_place(key)
   }
@@ -156,7 +151,4 @@ internal proof fn merges_are_identical<K: Key + Copy + Owned>(
   prove every i, keys in a.by_link.keys() { a.by_link.value_at(i) == b.by_link.value_at(i) } by {
     prove a.at_link(keys) == b.at_link(keys)
   }
-
-  prove identical(a.by_place.entry_list(), b.by_place.entry_list())
-  prove identical(a.by_link.entry_list(), b.by_link.entry_list())
 }

@@ -129,7 +129,7 @@ A link is a move from one place straight to a different one, in the order it hap
 
 `add` and `merge` fail with `CostOverflow` if a figure that the summary would then report doesn't fit in an Int, and `add` also if the history would fail alone. After a failure the summary is as it was, and still usable.
 
-A summary's memory grows with its different places and links, and `add` takes time in proportion to its history. With Int keys, 200,000 histories of ten random visits over 50,000 places take about a second and 100 MB, and with short Text keys about three times that. One history of a million deeply nested visits takes about a second, and 600 MB while it's being added.
+A summary's memory grows with its different places and links, and `add` takes time in proportion to its history. With Int keys, 200,000 histories of ten random visits over 50,000 places take about a second and 100 MB, and with short Text keys, two or three seconds and 430 MB. One history of a million deeply nested visits takes about a second, and 600 MB while it's being added.
 
 ## What's proved
 These hold in both directions, for any places, costs and essential visits:

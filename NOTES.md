@@ -1,7 +1,7 @@
 # Notes
 
 ## Open questions about the spec
-None.
+1. What should a rename do when the summary already has a place with the new key, as it does once two weeks have been merged, or if the page moved midweek? The ticket doesn't say. Today it's refused. Replacing the other place would lose its costs (rule 9), and adding the two together would change the renamed place's figures (rule 12). Nor would the sums be what one page would have had: a history that visited both would count twice, a link between them would lead from a place to itself, and different loops would have been erased. If such rough sums are wanted, they could be a call of their own.
 
 ## Rules that must always hold
 1. Putting the side trips back gives me my original list, exactly.
@@ -13,8 +13,9 @@ None.
 7. Every side trip is a loop that I really made: it leaves a place, and ends when I'm next there.
 8. When I ask for a side trip's steps, I never get those of a different one.
 9. In a summary, the places' direct and erased costs add up to the total of all my histories, with nothing lost or counted twice. So do the direct cost and the places' side trips' own costs.
-10. A refused history or merge leaves no trace.
+10. A refused history, merge or rename leaves no trace.
 11. Merging summaries gives the same answers as adding all their histories to one.
+12. A renamed place and its links have the same figures under the new key as they had under the old one.
 
 ## Other rules
 ### Trails
@@ -34,6 +35,13 @@ None.
 - A place is abandoned by a history that had a dead end there, and has that place nowhere on its direct trail. That counts once for the history.
 - A link is a move straight to a different place, in the order it happened, whichever direction erases the loops. A side trip's first move is a wrong turn, so a reload is a side trip but no wrong turn.
 - Places are listed by erased cost, and links by the cost of their wrong turns, highest first. Ties go to the one that was met first, and a summary that's merged in counts as met after the one that it joins.
-- Adding a history fails with `CostOverflow` if the history would fail alone, or if a figure that the summary would then report doesn't fit. Merging fails if such a figure doesn't fit. That goes for counts as well as costs, and nothing else is refused.
+- Adding a history fails with `CostOverflow` if the history would fail alone, or if a figure that the summary would then report doesn't fit. Merging fails if such a figure doesn't fit. That goes for counts as well as costs, and no other history or merge is refused.
 - Only the figures at the end of a call have to fit. So a history is accepted even if its own cost at one place is too large for an Int, when the summary's negative cost there makes up for it. And a merge can succeed where adding its histories one by one would be refused partway.
 - A summary's memory grows with its different places and links, and not with the number of histories. Adding a history takes time in proportion to that history, however large the summary is.
+
+### Renames
+- After a rename, the old key gives nothing, for the place or for its links. They still count as met when they first were, so they keep their positions in the listings, and the totals don't change.
+- Renaming a key that was never met, or a place to its own key, changes nothing and isn't an error. That's so even if the new key is in use, so repeating a rename is harmless until the old key is met again.
+- Any other rename to a key that's in use fails with `KeyInUse`.
+- A rename isn't remembered. Later histories and merges that use the new key add to the renamed place, and those that use the old key start a new place, which counts as met then. For rule 11, a summary's earlier histories count as having used the new key.
+- A rename may take time in proportion to the summary's places and links.

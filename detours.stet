@@ -22,6 +22,7 @@ pub type CostOverflow = trail.CostOverflow
 pub type Summary<K: Key + Copy + Owned> = summary.Summary<K>
 pub type Place<K> = summary.Place<K>
 pub type Link<K> = summary.Link<K>
+pub type KeyInUse = summary.KeyInUse
 
 // Forward erases each loop as it closes, and keeps the visit that arrived at a place. Backward
 // works from the end, and keeps the visit that left it for the last time.

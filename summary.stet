@@ -26,6 +26,13 @@ pub data Place<K> {
 // nested in them, so different links' costs overlap, and shouldn't be totalled.
 pub data Link<K> { from: K, to: K, followed: Int, wrong_turns: Int, wrong_turn_cost: Int }
 
+// A place can't be renamed to a key that another place has.
+pub data KeyInUse {}
+
+KeyInUse is Shown {
+  fn text(self) -> Text { "the summary already has another place with the new key" }
+}
+
 pub type Summary<K: Key + Copy + Owned> {
   pub readonly histories: Int = 0,
   pub readonly total_cost: Int = 0,
@@ -91,7 +98,7 @@ fn Summary.tally(self) -> Tally<K> {
   }
 }
 
-// This is the only way that a summary changes, so adding and merging follow the same rules.
+// This is the only way that a figure changes, so adding and merging follow the same rules.
 fn Summary.include(edit self, more: Tally<K>) fails CostOverflow {
   proved require more.is_balanced()
 
@@ -139,6 +146,35 @@ fn put_all<K: Key + Copy, V: Copy + Equal>(edit table: Map<K, V>, take entries: 
 
     table.put(key, value)
   }
+}
+
+// Gives a place a new key, in its links too. They keep their figures and their positions. Nothing
+// happens if old_key was never met. It fails if another place has new_key, and then the summary is
+// as it was.
+pub fn Summary.rename(edit self, old_key: read K, new_key: read K) fails KeyInUse {
+  if old_key == new_key or not @by_place.has(old_key) { return }
+
+  // Replacing the other place would lose its costs. Adding the two up would count a history that
+  // visited both twice, and turn a link between them into one from a place to itself.
+  if @by_place.has(new_key) { fail KeyInUse {} }
+
+  @by_place = map_keys(@by_place, key => renamed(key, old_key, new_key))
+  @by_link = map_keys(
+    @by_link,
+    ((from, to)) => (renamed(from, old_key, new_key), renamed(to, old_key, new_key)),
+  )
+}
+
+fn renamed<K: Key + Copy>(key: K, old_key: K, new_key: K) -> K {
+  if key == old_key { new_key } else { key }
+}
+
+// This builds a new table, since removing a key and adding another would change the order.
+fn map_keys<K: Key + Copy, V: Copy>(table: Map<K, V>, change: fn(K) -> K) -> Map<K, V> {
+  var changed = Map<K, V>()
+  changed.reserve(table.size)
+  for key, value in table { changed.put(change(key), value) }
+  changed
 }
 
 // Returns a place's figures, or none if no history visited it.

@@ -1,5 +1,5 @@
-// Tries a summary as an importer would, on the cases of its ticket and on the edges of its rules.
-import detours { CostOverflow, Direction, Link, Place, Summary }
+// Tries a summary as an importer would, on the cases of its tickets and on the edges of its rules.
+import detours { CostOverflow, Direction, KeyInUse, Link, Place, Summary }
 
 // A history is written as words, such as "a b:10 c*". A word's first letter is its place, a number
 // after a colon is its cost, and a * marks it as essential.
@@ -233,4 +233,121 @@ test "a merge is refused if a count wouldn't fit" {
 test "a merge only needs its final figures to fit" {
   expect summary_of(["a:{most}", "a:1", "a:-1"]) fails CostOverflow {}
   expect merged(summary_of(["a:{most}"]), summary_of(["a:1", "a:-1"])).total_cost == most
+}
+
+test "a renamed place and its links keep their figures, and the old key gives nothing" {
+  var summary = summary_of(["h:5 b:10 i:40 b:3 r:20", "h:4 b:6 r:30", "b:7 i:25 b:2 i:9"])
+  summary.rename("b", "p")
+  expect totals(summary) == (3, 161, 91)
+  expect places(summary) == [
+    "i (3, 2, 9, 65, 2, 1, 0, 0)",
+    "p (5, 3, 23, 5, 0, 0, 2, 70)",
+    "h (2, 2, 9, 0, 0, 0, 0, 0)",
+    "r (2, 2, 50, 0, 0, 0, 0, 0)",
+  ]
+
+  expect links(summary) == ["p>i (3, 2, 70)", "h>p (2, 0, 0)", "i>p (2, 0, 0)", "p>r (2, 0, 0)"]
+
+  expect summary.place("p") == summary.places()[1]
+  expect summary.link("p", "i") == summary.links()[0]
+  expect summary.link("h", "p") == summary.links()[1]
+  expect summary.place("b") is none
+  expect summary.link("b", "i") is none and summary.link("h", "b") is none
+}
+
+test "a renamed place and its links keep their positions among ties" {
+  var summary = summary_of(["a b c d"])
+  summary.rename("b", "z")
+  expect totals(summary) == (1, 4, 4)
+  expect places(summary) == ["a", "z", "c", "d"].map(key => "{key} (1, 1, 1, 0, 0, 0, 0, 0)")
+  expect links(summary) == ["a>z (1, 0, 0)", "z>c (1, 0, 0)", "c>d (1, 0, 0)"]
+}
+
+test "last week's summary is carried over to a page's new address" {
+  var summary = summary_of(["h:5 b:10 i:40 b:3 r:20"])
+  summary.rename("b", "p")
+  summary.merge(summary_of(["h:4 p:6 i:25 p:2 r:30"]))
+  expect totals(summary) == (2, 145, 75)
+  expect places(summary) == [
+    "i (2, 2, 0, 65, 2, 2, 0, 0)",
+    "p (4, 2, 16, 5, 0, 0, 2, 70)",
+    "h (2, 2, 9, 0, 0, 0, 0, 0)",
+    "r (2, 2, 50, 0, 0, 0, 0, 0)",
+  ]
+
+  expect links(summary) == ["p>i (2, 2, 70)", "h>p (2, 0, 0)", "i>p (2, 0, 0)", "p>r (2, 0, 0)"]
+}
+
+test "a rename isn't remembered, so the old key starts a new place" {
+  var summary = summary_of(["a b a c"])
+  summary.rename("b", "x")
+  if each(true, false) {
+    add(edit summary, "a b a x")
+  } else {
+    summary.merge(summary_of(["a b a x"]))
+  }
+
+  expect totals(summary) == (2, 8, 4)
+  expect places(summary) == [
+    "a (4, 2, 2, 2, 0, 0, 2, 4)",
+    "x (2, 2, 1, 1, 1, 1, 0, 0)",
+    "b (1, 1, 0, 1, 1, 1, 0, 0)",
+    "c (1, 1, 1, 0, 0, 0, 0, 0)",
+  ]
+
+  expect links(summary)
+    == ["a>x (2, 1, 2)", "a>b (1, 1, 2)", "x>a (1, 0, 0)", "a>c (1, 0, 0)", "b>a (1, 0, 0)"]
+}
+
+test "renaming a key that was never met, or a place to its own key, changes nothing" {
+  var summary = summary_of(["a:1 b:2 a:4 c:8"])
+
+  // The last one is no error either, though its new key is in use.
+  renames: List<(Text, Text)> = [("y", "z"), ("b", "b"), ("y", "a")]
+  for (old_key, new_key) in renames {
+    summary.rename(old_key, new_key)
+    expect totals(summary) == (1, 15, 9)
+    expect places(summary)
+      == ["a (2, 1, 1, 4, 0, 0, 1, 6)", "b (1, 1, 0, 2, 1, 1, 0, 0)", "c (1, 1, 8, 0, 0, 0, 0, 0)"]
+
+    expect links(summary) == ["a>b (1, 1, 6)", "b>a (1, 0, 0)", "a>c (1, 0, 0)"]
+    expect summary.place("y") is none and summary.place("z") is none
+  }
+
+  var empty = Summary<Text>()
+  empty.rename("a", "b")
+  expect answers(empty) == ((0, 0, 0), [], [])
+}
+
+test "after a rename, it's the new key whose cost has to fit" {
+  var summary = summary_of(["a:9223372036854775807 b:-10"])
+  summary.rename("a", "c")
+  expect add(edit summary, "c:1") fails CostOverflow {}
+  expect totals(summary) == (1, 9223372036854775797, 9223372036854775797)
+
+  add(edit summary, "a:1")
+  expect totals(summary) == (2, 9223372036854775798, 9223372036854775798)
+  expect places(summary) == [
+    "c (1, 1, 9223372036854775807, 0, 0, 0, 0, 0)",
+    "b (1, 1, -10, 0, 0, 0, 0, 0)",
+    "a (1, 1, 1, 0, 0, 0, 0, 0)",
+  ]
+
+  expect links(summary) == ["c>b (1, 0, 0)"]
+}
+
+test "a rename to another place's key is refused, and leaves no trace" {
+  // The other place is linked to b, has the same neighbor as b, or has no links at all.
+  var summary = summary_of(["h:5 b:10 i:40 b:3", "h:4 p:6", "q:0"])
+  before = answers(summary)
+  expect summary.rename("b", each("i", "p", "q")) fails KeyInUse {}
+  expect answers(summary) == before
+}
+
+test "a key that was given up is free again, so two places can trade keys through a spare one" {
+  var summary = summary_of(["a:1 b:2 a:4 c:8"])
+  summary.rename("a", "t")
+  summary.rename("b", "a")
+  summary.rename("t", "b")
+  expect answers(summary) == answers(summary_of(["b:1 a:2 b:4 c:8"]))
 }

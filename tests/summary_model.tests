@@ -1,6 +1,6 @@
 // Compares a summary with a slow model, which keeps every history, and works each figure out from
 // all of them as the ticket words it. model.tests checks the single trails that it starts from.
-import detours { CostOverflow, Direction, Summary }
+import detours { CostOverflow, Direction, KeyInUse, Summary }
 import random
 
 data Page { place: Int, cost: Int, is_essential: Bool = false }
@@ -119,7 +119,12 @@ fn answers(summary: Summary<Int>) -> Answers {
 }
 
 // A summary, and the histories that it has accepted.
-data Tracked { summary: Summary<Int> = Summary(), histories: List<History> = [], refusals: Int = 0 }
+data Tracked {
+  summary: Summary<Int> = Summary(),
+  histories: List<History> = [],
+  refusals: Int = 0,
+  renames: Int = 0,  // Those that changed a key.
+}
 
 // Makes a change that stands for these histories, and checks that it's refused just when the model
 // is, and that the summary then answers as the model does.
@@ -149,6 +154,25 @@ fn Tracked.merge(edit self, other: Tracked) {
   @check(other.histories, (edit summary) => summary.merge(other.summary))
 }
 
+// A renamed place is as if the histories so far had used its new key. No later one is affected.
+fn Tracked.rename(edit self, old_key: Int, new_key: Int) {
+  met = @histories.flat_map(history => history.pages.map(page => page.place))
+  if old_key != new_key and met.has(old_key) and met.has(new_key) {
+    expect @summary.rename(old_key, new_key) fails KeyInUse {}
+    @refusals += 1
+  } else {
+    @summary.rename(old_key, new_key)
+    if old_key != new_key and met.has(old_key) { @renames += 1 }
+    for edit history in @histories {
+      for edit page in history.pages {
+        if page.place == old_key { page.place = new_key }
+      }
+    }
+  }
+
+  expect answers(@summary) == model(@histories)
+}
+
 fn check_lookups(summary: Summary<Int>, places: Size) {
   listed = summary.links()
   for from in 0..places {
@@ -161,7 +185,8 @@ fn check_lookups(summary: Summary<Int>, places: Size) {
 }
 
 // Adds some days' histories to a week. A day is added directly, or summed up and then merged in.
-fn check_week(seed: u32, places: Size, longest: Size, costs: [Int]) -> Tracked {
+// `renames` says how many are tried on the day, and on the week, before each merge.
+fn check_week(seed: u32, places: Size, longest: Size, costs: [Int], renames: Size = 0) -> Tracked {
   var rng = random.new(seed), week = Tracked {}
   for _ in 0..6 {
     var day = Tracked {}
@@ -175,6 +200,12 @@ fn check_week(seed: u32, places: Size, longest: Size, costs: [Int]) -> Tracked {
 
       history = History { pages, direction: Direction.all[rng.below(2)] }
       if is_merged { day.add(history) } else { week.add(history) }
+    }
+
+    // No history visits the highest key, so only a rename can take it.
+    for _ in 0..renames {
+      day.rename(rng.below(places + 1), rng.below(places + 1))
+      week.rename(rng.below(places + 1), rng.below(places + 1))
     }
 
     week.merge(day)
@@ -198,6 +229,18 @@ test "with extreme costs, just what the model refuses is refused, and leaves no 
   weeks = List.filled_by(300, seed => check_week(u32(seed), places: 3, longest: 6, costs: costs))
   expect weeks.sum(week => week.refusals) > 300
   expect weeks.sum(week => week.histories.size) > 300
+}
+
+test "renames between adding and merging agree with the model" {
+  (places, costs) = each<(Size, List<Int>)>(
+    (4, [-1, 0, 0, 1, 2]),
+    (24, [0, 0, 1, 10, 100]),
+    (4, [Int.min_value(), -1, 0, 0, 0, 0, 1, Int.max_value()]),
+  )
+
+  weeks = List.filled_by(100, seed => check_week(u32(seed), places, 6, costs, renames: 2))
+  expect weeks.sum(week => week.renames) > 100
+  expect weeks.sum(week => week.refusals) > 30
 }
 
 test "every history of up to five visits among three places agrees with the model" {

@@ -9,7 +9,7 @@ const places = 50_000
 // Each part takes a few seconds, so this only stops a method that isn't linear.
 const time_limit = 60s
 
-fn timed(name: Str, part: fn() fails detours.CostOverflow) {
+fn timed(name: Str, part: fn() fails detours.CostOverflow | detours.KeyInUse) {
   started = Clock.monotonic()
   part()
   elapsed = Clock.monotonic() - started
@@ -75,6 +75,19 @@ fn check_many_histories() {
   }
 }
 
+// The place is at one end of every link, so each of them has to be renamed.
+fn check_rename() {
+  spokes = 500_000
+  walk = List.filled_by(2 * spokes + 1, i => if i % 2 == 0 { 0 } else { i })
+  var summary = Summary<Int>(), expected = Summary<Int>()
+  summary.add(walk, place => place)
+  summary.rename(0, -1)
+  expected.add(walk, place => if place == 0 { -1 } else { place })
+  if summary.places() != expected.places() or summary.links() != expected.links() {
+    panic("the rename changed more than the key")
+  }
+}
+
 // The visitor goes out through half a million places, and comes back the same way.
 fn check_deep_history(direction: Direction) {
   half = 500_000
@@ -96,6 +109,7 @@ fn check_deep_history(direction: Direction) {
 fn main() {
   timed("many histories of a few places", check_memory_is_flat)
   timed("many histories of many places", check_many_histories)
+  timed("renaming a place with a million links", check_rename)
   for direction in Direction.all {
     timed("one deep history, {direction}", () => check_deep_history(direction))
   }

@@ -55,6 +55,14 @@ pub fn add_urls(edit totals: Summary<Text>, urls: [Text], direction: Direction) 
   totals.add(urls, url => url, direction: direction)
 }
 
+pub fn rename_any(edit totals: Summary<Int>, old_key: Int, new_key: Int) {
+  totals.rename(old_key, new_key)
+}
+
+pub fn rename_url(edit totals: Summary<Text>, old_url: Text, new_url: Text) {
+  totals.rename(old_url, new_url)
+}
+
 pub data History { walk: List<Page>, direction: Direction }
 
 // If some histories can be added both to a week and to an empty day, then merging that day into the

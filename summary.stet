@@ -5,7 +5,7 @@ import ./detours { Direction, never_essential, unit_cost }
 import ./figures {
   LinkFigures, PlaceFigures, add_to, add_to_link, add_to_place, widen_link, widen_place,
 }
-import ./tally { Tally, map_values, tally_history }
+import ./tally { Tally, are_between, map_values, tally_history }
 import ./trail { CostOverflow }
 
 // What happened at one place, over all of a summary's histories.
@@ -47,6 +47,9 @@ pub type Summary<K: Key + Copy + Owned> {
   claim @by_place.values().sum(place => place.erased_cost) == @total_cost - @direct_cost
   claim @by_place.values().sum(place => place.side_trip_cost) == @total_cost - @direct_cost
 
+  // So a key that no place has is free for a rename, among the links too.
+  claim are_between(@by_link.keys(), @by_place.keys())
+
 // Returns a summary of no histories.
 pub fn Summary.new() -> Summary<K> { Summary {} }
 
@@ -87,7 +90,7 @@ pub fn Summary.merge(edit self, other: Summary<K>) fails CostOverflow {
 }
 
 fn Summary.tally(self) -> Tally<K> {
-  claim result.is_balanced() and @has_figures_of(result)
+  claim result.is_balanced() and result.has_linked_places() and @has_figures_of(result)
 
   Tally {
     histories: @histories,
@@ -100,7 +103,7 @@ fn Summary.tally(self) -> Tally<K> {
 
 // This is the only way that a figure changes, so adding and merging follow the same rules.
 fn Summary.include(edit self, more: Tally<K>) fails CostOverflow {
-  proved require more.is_balanced()
+  proved require more.is_balanced() and more.has_linked_places()
 
   claim if fails { identical(self, old self) }
   claim if succeeds { @is_sum_of(old self, more) }
@@ -152,6 +155,14 @@ fn put_all<K: Key + Copy, V: Copy + Equal>(edit table: Map<K, V>, take entries: 
 // happens if old_key was never met. It fails if another place has new_key, and then the summary is
 // as it was.
 pub fn Summary.rename(edit self, old_key: read K, new_key: read K) fails KeyInUse {
+  spec is_change = old_key != new_key and (old self).place(old_key) is not none
+  claim fails == (is_change and (old self).place(new_key) is not none)
+  claim if fails or not is_change { identical(self, old self) }
+  claim if succeeds { @is_rename_of(old self, old_key, new_key) }
+
+  // What the caller then finds under each key.
+  claim if succeeds and is_change { @has_moved(old self, old_key, new_key) }
+
   if old_key == new_key or not @by_place.has(old_key) { return }
 
   // Replacing the other place would lose its costs. Adding the two up would count a history that
@@ -171,6 +182,11 @@ fn renamed<K: Key + Copy>(key: K, old_key: K, new_key: K) -> K {
 
 // This builds a new table, since removing a key and adding another would change the order.
 fn map_keys<K: Key + Copy, V: Copy>(table: Map<K, V>, change: fn(K) -> K) -> Map<K, V> {
+  proved require are_distinct(table.keys().map(change))
+
+  claim identical(result.keys(), table.keys().map(change))
+  claim identical(result.values(), table.values())
+
   var changed = Map<K, V>()
   changed.reserve(table.size)
   for key, value in table { changed.put(change(key), value) }

@@ -1,5 +1,5 @@
-// What it means to add to a summary, or to merge two. These definitions are only for claims, and
-// share no code with the adding itself.
+// What it means to add to a summary, to merge two, or to rename a place. These definitions are only
+// for claims, and share no code with the changes themselves.
 part of summary
 
 // A place's or a link's figures as exact numbers. They're all 0 if it was never met.
@@ -152,6 +152,44 @@ spec fn Summary.has_room_for(self, more: Tally<K>) -> Bool {
     and fits(@direct_cost + more.direct_cost)
     and (every key, figures in more.places { place_sum(@by_place.get(key), figures).fits() })
     and every keys, figures in more.links { link_sum(@by_link.get(keys), figures).fits() }
+}
+
+// Whether the summary has the same totals, and took in the same figures in the same order, with
+// new_key wherever old_key was.
+spec fn Summary.is_rename_of(self, earlier: Summary<K>, old_key: K, new_key: K) -> Bool {
+  @histories == earlier.histories
+    and @total_cost == earlier.total_cost
+    and @direct_cost == earlier.direct_cost
+    and identical(@by_place.values(), earlier.by_place.values())
+    and identical(@by_link.values(), earlier.by_link.values())
+    and (every i, key in earlier.by_place.keys() {
+      becomes(key, @by_place.key_at(i), old_key, new_key)
+    })
+    and every i, keys in earlier.by_link.keys() {
+      becomes(keys.0, @by_link.key_at(i).0, old_key, new_key)
+        and becomes(keys.1, @by_link.key_at(i).1, old_key, new_key)
+    }
+}
+
+spec fn becomes<K: Exact + Equal>(before: K, after: K, old_key: K, new_key: K) -> Bool {
+  if before == old_key { after == new_key } else { after == before }
+}
+
+// Whether looking up new_key gives the figures that old_key gave, and old_key now gives nothing,
+// both for the place and for its links.
+spec fn Summary.has_moved(self, earlier: Summary<K>, old_key: K, new_key: K) -> Bool {
+  (earlier.place(old_key) is some(was) and @place(new_key) == Place { ..was, key: new_key })
+    and @place(old_key) is none
+    and every other: K {
+      @link(old_key, other) is none
+        and @link(other, old_key) is none
+        and if other != old_key and other != new_key {
+          @link(new_key, other)
+              == earlier.link(old_key, other).map(link => Link { ..link, from: new_key })
+            and @link(other, new_key)
+              == earlier.link(other, old_key).map(link => Link { ..link, to: new_key })
+        }
+    }
 }
 
 // Whether one place or link is listed before another, given their costs and when each was met.

@@ -21,6 +21,15 @@ internal spec fn Tally.is_balanced(self) -> Bool {
     and @places.values().sum(place => place.side_trip_cost) == @total_cost - @direct_cost
 }
 
+internal spec fn Tally.has_linked_places<K: Key + Copy>(self) -> Bool {
+  are_between(@links.keys(), @places.keys())
+}
+
+// Whether both ends of every link are among the places.
+internal spec fn are_between<K: Exact + Equal>(links: [(K, K)], places: [K]) -> Bool {
+  every link in links { places.has(link.0) and places.has(link.1) }
+}
+
 // One of the caller's visits, as their closures describe it.
 data Described<K> { key: K, cost: Int, is_essential: Bool }
 
@@ -48,6 +57,8 @@ internal fn tally_history<T, K: Key + Copy + Owned>(
     result.is_balanced() and result.histories == 1 and result.total_cost == visits.sum(cost)
   }
 
+  claim if succeeds { result.has_linked_places() }
+
   history = visits.map(visit => Described {
     key: key(visit),
     cost: cost(visit),
@@ -66,7 +77,7 @@ internal fn tally_history<T, K: Key + Copy + Owned>(
 }
 
 fn tally_of<K: Key + Copy + Owned>(trail: Trail<Described<K>>) -> Tally<K> {
-  claim result.is_balanced()
+  claim result.is_balanced() and result.has_linked_places()
   claim result.histories == 1
     and result.total_cost == trail.total_cost
     and result.direct_cost == trail.direct_cost
@@ -75,7 +86,10 @@ fn tally_of<K: Key + Copy + Owned>(trail: Trail<Described<K>>) -> Tally<K> {
   lines = trail.outline()
   logs = log_places(lines, departures)
   places = map_values(logs, log => log.figures())
+  link_logs = log_links(lines, departures)
+  links = map_values(link_logs, log => log.figures())
 
+  proof links_are_between_places(lines, link_logs, logs)
   spec trips = trail.side_trips()
   proof departures_add_up(lines, trips, departures)
   prove cost_leaving_before(trips, count_visits(lines)) == trips.sum(trip => trip.own_cost)
@@ -85,7 +99,7 @@ fn tally_of<K: Key + Copy + Owned>(trail: Trail<Described<K>>) -> Tally<K> {
     total_cost: trail.total_cost,
     direct_cost: trail.direct_cost,
     places,
-    links: map_values(log_links(lines, departures), log => log.figures()),
+    links,
   }
 }
 
@@ -97,6 +111,9 @@ fn log_places<K: Key + Copy + Owned>(
   claim result.values().sum(log => log.erased_cost()) == lines.sum(line => line.erased_cost())
   claim result.values().sum(log => log.side_trip_costs.sum())
     == lines.sum(line => cost_leaving(line, departures))
+  claim every line in lines {
+    if line.step is :visit(visit) { result.has(visit.item.key) }
+  }
 
   var logs = Map<K, PlaceLog>()
   for done, line in lines {
@@ -106,6 +123,9 @@ fn log_places<K: Key + Copy + Owned>(
       == lines[..done].sum(each => each.erased_cost())
     invariant logs.values().sum(log => log.side_trip_costs.sum())
       == lines[..done].sum(each => cost_leaving(each, departures))
+    invariant every i in 0..done {
+      if lines[i].step is :visit(visit) { logs.has(visit.item.key) }
+    }
 
     :visit(visit) = line.step else continue
     edit log = logs.get_or_insert(visit.item.key, PlaceLog {})
@@ -128,9 +148,14 @@ fn log_links<K: Key + Copy + Owned>(
   lines: [Line<Described<K>>],
   departures: Departures,
 ) -> Map<(K, K), LinkLog> {
+  claim every link, _ in result { is_visited(lines, link.0) and is_visited(lines, link.1) }
+
   var logs = Map<(K, K), LinkLog>()
   var previous: read Visit<Described<K>>? = none
   for line in lines {
+    invariant every link, _ in logs { is_visited(lines, link.0) and is_visited(lines, link.1) }
+    invariant if previous is some(from) { is_visited(lines, from.item.key) }
+
     :visit(to) = line.step else continue
     if previous is some(from) and from.item.key != to.item.key {
       edit log = logs.get_or_insert((from.item.key, to.item.key), LinkLog {})

@@ -1,4 +1,4 @@
-// Why a history's places account for all of its costs.
+// Why a history's places account for all of its costs, and for the ends of its links.
 part of tally
 
 spec fn PlaceLog.direct_cost(self) -> Int {
@@ -7,6 +7,10 @@ spec fn PlaceLog.direct_cost(self) -> Int {
 
 spec fn PlaceLog.erased_cost(self) -> Int {
   @visits.sum(visit => if visit.is_direct { 0 } else { visit.cost })
+}
+
+spec fn is_visited<K: Key + Copy + Owned>(lines: [Line<Described<K>>], key: K) -> Bool {
+  any line in lines { line.step is :visit(visit) and visit.item.key == key }
 }
 
 // The own cost of the side trips that left at a line's visit.
@@ -56,4 +60,17 @@ proof fn figures_match_logs(places: [PlaceFigures<i128>], logs: [PlaceLog]) {
   claim places.sum(place => place.direct_cost) == logs.sum(log => log.direct_cost())
   claim places.sum(place => place.erased_cost) == logs.sum(log => log.erased_cost())
   claim places.sum(place => place.side_trip_cost) == logs.sum(log => log.side_trip_costs.sum())
+}
+
+proof fn links_are_between_places<K: Key + Copy + Owned>(
+  lines: [Line<Described<K>>],
+  links: Map<(K, K), LinkLog>,
+  places: Map<K, PlaceLog>,
+) {
+  require every link, _ in links { is_visited(lines, link.0) and is_visited(lines, link.1) }
+  require every line in lines {
+    if line.step is :visit(visit) { places.has(visit.item.key) }
+  }
+
+  claim are_between(links.keys(), places.keys())
 }

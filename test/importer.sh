@@ -44,6 +44,8 @@ fn main() {
   var deep = detours.Summary<(Int, Bool)>()
   deep.add(out_and_back, place => (place, true))
   Console.print("{deep.links().size}")
+  deep.rename((0, true), (0, false))
+  Console.print("{deep.link((0, false), (1, true))?.wrong_turn_cost else 0}")
 }
 END
 
@@ -65,12 +67,30 @@ pub fn print_worst(day: detours.Summary<Text>, urls: [Text]) {
   week.merge(day)
   if week.links().first() is some(link) { Console.print("{link.from}>{link.to}") }
   if week.place("b") is some(place) { Console.print("{place.abandoned} of {week.places().size}") }
+
+  week.rename("a", "z")
+  if week.links().first() is some(link) { Console.print("{link.from}>{link.to}") }
+  week.rename("z", "b") catch detours.KeyInUse(e) { Console.print("{e}") }
 }
 END
 
 stet release
 out/main > printed
-printf 'a c\n2\na b a c\n100000\nb\n2\n2\na>b\n3 of 3\n200000\n' | diff - printed
+diff - printed <<'END'
+a c
+2
+a b a c
+100000
+b
+2
+2
+a>b
+3 of 3
+z>b
+the summary already has another place with the new key
+200000
+200000
+END
 
 # A development build runs even the contracts that are proved, and complains of a slow one.
 stet run 2>&1 | diff - printed

@@ -103,6 +103,7 @@ fn main() {
 |-|-|
 | `add(visits, key, …)` | Erases one history's loops and adds it. It has the same arguments and defaults as `erase_loops` |
 | `merge(other)` | Adds another summary's histories after this one's, as days into a week |
+| `rename(old_key, new_key)` | Gives a place a new key, in its links too |
 | `histories`, `total_cost`, `direct_cost` | The number of histories, the cost of all their visits, and that of their direct trails |
 | `places()` | Every place, with the highest `erased_cost` first |
 | `links()` | Every link, with the highest `wrong_turn_cost` first |
@@ -131,6 +132,32 @@ A link is a move from one place straight to a different one, in the order it hap
 
 A summary's memory grows with its different places and links, and `add` takes time in proportion to its history. With Int keys, 200,000 histories of ten random visits over 50,000 places take about a second and 100 MB, and with short Text keys, two or three seconds and 430 MB. One history of a million deeply nested visits takes about a second, and 600 MB while it's being added.
 
+## When a page moves
+Say /billing has become /payments. To carry last week's summary over to the new address, rename the place there **before you merge** this week's in.
+
+```stet
+import local/detours
+
+fn main() {
+  var last_week = detours.Summary<Text>(), this_week = detours.Summary<Text>()
+  last_week.add(["/", "/billing", "/invoices", "/billing", "/refunds"], key: url => url)
+  this_week.add(["/", "/payments", "/invoices", "/payments", "/refunds"], key: url => url)
+
+  last_week.rename("/billing", "/payments")
+  last_week.merge(this_week)
+
+  for link in last_week.links().first_items(1) {
+    Console.print("{link.from} > {link.to}: {link.wrong_turns}")  // /payments > /invoices: 2
+  }
+}
+```
+
+The place and its links keep their figures and their positions in the listings, the totals stay as they were, and the old key gives nothing. Renaming a key that was never met, or a place to its own key, changes nothing and isn't an error.
+
+**A rename can't join two places.** It fails with `KeyInUse` if another place has the new key, and the summary is then as it was. Nor is it remembered, so a later history or merge that uses the old key starts a new place. While visitors may still use both addresses, have `key` return the new one for both.
+
+A rename takes time in proportion to the summary's places and links, and about as much memory again while it runs. For 50,000 places and two million links, that's a quarter of a second with Int keys, and under a second with short Text keys.
+
 ## What's proved
 These hold in both directions, for any places, costs and essential visits:
 - Putting the side trips back gives the original list exactly.
@@ -148,13 +175,15 @@ These hold in both directions, for any places, costs and essential visits:
 And of a summary:
 - Each history that's added counts once, and adds the cost of all its visits to `total_cost`.
 - The places' direct and erased costs add up to `total_cost`, and their direct costs alone to `direct_cost`. `direct_cost` and the places' side trips' own costs add up to `total_cost` too.
-- A refused history or merge leaves the summary exactly as it was.
+- A refused history, merge or rename leaves the summary exactly as it was.
 - A merge adds up each figure of the two summaries, and is refused just when one of those sums doesn't fit. Once a history's own figures have been worked out, the same goes for adding it.
 - If some histories can be added both to a week and to an empty day, then merging that day into the week succeeds, and gives the same summary as adding them did, ties included.
 - `places()` and `links()` list each place and link once, with the figures that looking it up gives, and the highest cost first. Ties keep the order in which the summary took them in.
+- After a rename, the new key gives the figures that the old key gave, for the place and for each link to or from it, and the old key gives nothing. No other key changes, nor does any figure or total, nor the order that settles ties.
+- A rename is refused just when the two keys differ and both are places. If they're equal, or the old key isn't a place, the summary stays exactly as it was.
 
 ### Where the proofs stop
-- The rules about results are proved for the visits in proved.stet: records with an Int key and any cost, essential or not, and plain text with the defaults. That merging matches adding is proved for the records alone, and takes it that no code can see a Map's hash table. Other types run the same code, and your release doesn't prove them again.
+- The rules about results are proved for the visits in proved.stet: records with an Int key and any cost, essential or not, and plain text with the defaults. Renaming is proved for Int and Text keys. That merging matches adding is proved for the records alone, and takes it that no code can see a Map's hash table. Other types run the same code, and your release doesn't prove them again.
 - They don't cover running out of memory, or a `key`, `cost` or `is_essential` of yours that panics, never returns or has effects.
 - A side trip doesn't say which history it's from. If another history's trail has an equal one, its `steps_in` accepts yours, and returns that history's visits.
 - Your own guards may not be provable from these rules. Under `must not panic`, test `has(trip)` before `steps_in(trip)`, and write `views.get(trip.left_at)` in place of `views[trip.left_at]`.
@@ -164,6 +193,7 @@ And of a summary:
 - That `has` is false for every side trip that `side_trips()` doesn't list, on every pair of walks of up to five visits.
 - That with negative or huge costs, `CostOverflow` comes only when a reported total doesn't fit.
 - That the time is in proportion to the list. test/large.stet runs walks of a million visits under a time limit, with side trips nested half a million deep. Nothing checks a trail's memory.
-- What one history adds to each place and link, that it adds the direct cost that it has alone, which of its places and links count as met first, that each figure comes back under its own name, and that working its figures out fails only if it would fail alone. These are compared with a slow model on every history of up to five visits among three places, and on generated runs of adding and merging, some with extreme costs.
+- What one history adds to each place and link, that it adds the direct cost that it has alone, which of its places and links count as met first, that each figure comes back under its own name, and that working its figures out fails only if it would fail alone. These are compared with a slow model on every history of up to five visits among three places, and on generated runs of adding, merging and renaming, some with extreme costs.
 - That `add` takes time in proportion to its history, and that more histories of the same places and links take no more memory. test/large_summary.stet adds 200,000 histories over 50,000 places, and one of a million visits, under a time limit.
+- That a rename takes time in proportion to the summary. The same script renames a place that has a million links, under a time limit.
 - That another program can add the package with no warning of a panic or an endless loop, and be released with its own types (test/importer.sh).

@@ -176,15 +176,15 @@ And of a summary:
 - Each history that's added counts once, and adds the cost of all its visits to `total_cost`.
 - The places' direct and erased costs add up to `total_cost`, and their direct costs alone to `direct_cost`. `direct_cost` and the places' side trips' own costs add up to `total_cost` too.
 - A refused history, merge or rename leaves the summary exactly as it was.
-- A merge adds up each figure of the two summaries, and is refused just when one of those sums doesn't fit. Once a history's own figures have been worked out, the same goes for adding it.
-- If some histories can be added both to a week and to an empty day, then merging that day into the week succeeds, and gives the same summary as adding them did, ties included.
+- A merge adds up each figure of the two summaries, and is refused just when one of those sums doesn't fit. `add` does the same with one history's figures, but working those out is only tested.
+- Merging a day into a week gives the same summary as adding the day's histories to the week one by one, ties included. If none of those would be refused, nor is the merge.
 - `places()` and `links()` list each place and link once, with the figures that looking it up gives, and the highest cost first. Ties keep the order in which the summary took them in.
-- After a rename, the new key gives the figures that the old key gave, for the place and for each link to or from it, and the old key gives nothing. No other key changes, nor does any figure or total, nor the order that settles ties.
+- After a rename, the new key gives the figures that the old key gave, for the place and for each link to or from it, and the old key gives nothing. The other keys, all the figures and totals, and the order of ties stay as they were.
 - A rename is refused just when the two keys differ and both are places. If they're equal, or the old key isn't a place, the summary stays exactly as it was.
 
 ### Where the proofs stop
-- The rules about results are proved for the visits in proved.stet: records with an Int key and any cost, essential or not, and plain text with the defaults. Renaming is proved for Int and Text keys. That merging matches adding is proved for the records alone, and takes it that no code can see a Map's hash table. Other types run the same code, and your release doesn't prove them again.
-- They don't cover running out of memory, or a `key`, `cost` or `is_essential` of yours that panics, never returns or has effects.
+- The rules are proved for two kinds of visit: records with an Int key and any cost, essential or not, and plain text with the default cost and nothing essential. That merging matches adding is proved for the records alone, and assumes that Maps with the same entries in the same order behave alike. Other types run the same code, but your release doesn't prove the rules for them.
+- The proofs don't cover running out of memory, or a `key`, `cost` or `is_essential` of yours that panics, never returns or has effects.
 - A side trip doesn't say which history it's from. If another history's trail has an equal one, its `steps_in` accepts yours, and returns that history's visits.
 - Your own guards may not be provable from these rules. Under `must not panic`, test `has(trip)` before `steps_in(trip)`, and write `views.get(trip.left_at)` in place of `views[trip.left_at]`.
 
@@ -193,7 +193,7 @@ And of a summary:
 - That `has` is false for every side trip that `side_trips()` doesn't list, on every pair of walks of up to five visits.
 - That with negative or huge costs, `CostOverflow` comes only when a reported total doesn't fit.
 - That the time is in proportion to the list. test/large.stet runs walks of a million visits under a time limit, with side trips nested half a million deep. Nothing checks a trail's memory.
-- What one history adds to each place and link, that it adds the direct cost that it has alone, which of its places and links count as met first, that each figure comes back under its own name, and that working its figures out fails only if it would fail alone. These are compared with a slow model on every history of up to five visits among three places, and on generated runs of adding, merging and renaming, some with extreme costs.
+- Working out one history's figures: its direct cost, what it adds to each place and link, and which of those it met first. Also that this fails only if `erase_loops` would, and that a `Place` or a `Link` has each figure in the right field. These are compared with a slow model on every history of up to five visits among three places, and on generated runs of adding, merging and renaming, some with extreme costs.
 - That `add` takes time in proportion to its history, and that more histories of the same places and links take no more memory. test/large_summary.stet adds 200,000 histories over 50,000 places, and one of a million visits, under a time limit.
 - That a rename takes time in proportion to the summary. The same script renames a place that has a million links, under a time limit.
 - That another program can add the package with no warning of a panic or an endless loop, and be released with its own types (test/importer.sh).

@@ -1,7 +1,7 @@
 # Notes
 
 ## Open questions about the spec
-1. What should a rename do when the summary already has a place with the new key, as it does once two weeks have been merged, or if the page moved midweek? The ticket doesn't say. Today it's refused. Replacing the other place would lose its costs (rule 9), and adding the two together would change the renamed place's figures (rule 12). Nor would the sums be what one page would have had: a history that visited both would count twice, a link between them would lead from a place to itself, and different loops would have been erased. If such rough sums are wanted, they could be a call of their own.
+None.
 
 ## Rules that must always hold
 1. Putting the side trips back gives me my original list, exactly.
@@ -42,6 +42,6 @@
 ### Renames
 - After a rename, the old key gives nothing, for the place or for its links. They still count as met when they first were, so they keep their positions in the listings, and the totals don't change.
 - Renaming a key that was never met, or a place to its own key, changes nothing and isn't an error. That's so even if the new key is in use, so repeating a rename is harmless until the old key is met again.
-- Any other rename to a key that's in use fails with `KeyInUse`.
+- Any other rename to a key that's in use fails with `KeyInUse`. The owner wants no call that joins two places.
 - A rename isn't remembered. Later histories and merges that use the new key add to the renamed place, and those that use the old key start a new place, which counts as met then. For rule 11, a summary's earlier histories count as having used the new key.
 - A rename may take time in proportion to the summary's places and links.

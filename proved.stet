@@ -1,4 +1,6 @@
 // This file is only here for its proofs, and the package's users can't import it.
+import bytes
+import json
 import ./detours { Direction, SideTrip, Summary, Trail }
 import ./summary { adding_keeps_merge, merges_are_identical }
 import ./tally { tally_history }
@@ -61,6 +63,14 @@ pub fn rename_any(edit totals: Summary<Int>, old_key: Int, new_key: Int) {
 
 pub fn rename_url(edit totals: Summary<Text>, old_url: Text, new_url: Text) {
   totals.rename(old_url, new_url)
+}
+
+// Nothing is lost by saving, so no later call can tell what's read back from the original.
+pub proof fn summaries_read_back(by_number: Summary<Int>, by_url: Summary<Text>) {
+  claim identical(json.try_decode<Summary<Int>>(json.encode(by_number)), by_number)
+  claim identical(bytes.try_decode<Summary<Int>>(bytes.encode(by_number)), by_number)
+  claim identical(json.try_decode<Summary<Text>>(json.encode(by_url)), by_url)
+  claim identical(bytes.try_decode<Summary<Text>>(bytes.encode(by_url)), by_url)
 }
 
 pub data History { walk: List<Page>, direction: Direction }

@@ -1,6 +1,8 @@
 // Compares a summary with a slow model, which keeps every history, and works each figure out from
 // all of them as the ticket words it. model.tests checks the single trails that it starts from.
+import bytes
 import detours { CostOverflow, Direction, KeyInUse, Summary }
+import json
 import random
 
 data Page { place: Int, cost: Int, is_essential: Bool = false }
@@ -118,12 +120,26 @@ fn answers(summary: Summary<Int>) -> Answers {
   }
 }
 
+type Format = json | bytes
+
 // A summary, and the histories that it has accepted.
 data Tracked {
   summary: Summary<Int> = Summary(),
   histories: List<History> = [],
   refusals: Int = 0,
-  renames: Int = 0,  // Those that changed a key.
+  renames: Int = 0,          // Those that changed a key.
+  saved_as: Format? = none,  // If it's set, each change ends with saving and reading back.
+}
+
+// Saving and reading back is nothing at all to the model, which keeps its histories.
+fn Tracked.restart(edit self) {
+  format = @saved_as else return
+  read_back = match format {
+    :json => json.try_decode<Summary<Int>>(json.encode(@summary))
+    :bytes => bytes.try_decode<Summary<Int>>(bytes.encode(@summary))
+  }
+
+  @summary = read_back else panic("what was saved was refused")
 }
 
 // Makes a change that stands for these histories, and checks that it's refused just when the model
@@ -134,6 +150,7 @@ fn Tracked.check(edit self, more: [History], change: fn(edit Summary<Int>) fails
   change(edit @summary) catch _ { is_accepted = false }
   expect is_accepted == fits
   if is_accepted { @histories.extend(more) } else { @refusals += 1 }
+  @restart()
   expect answers(@summary) == model(@histories)
 }
 
@@ -170,6 +187,7 @@ fn Tracked.rename(edit self, old_key: Int, new_key: Int) {
     }
   }
 
+  @restart()
   expect answers(@summary) == model(@histories)
 }
 
@@ -186,10 +204,17 @@ fn check_lookups(summary: Summary<Int>, places: Size) {
 
 // Adds some days' histories to a week. A day is added directly, or summed up and then merged in.
 // `renames` says how many are tried on the day, and on the week, before each merge.
-fn check_week(seed: u32, places: Size, longest: Size, costs: [Int], renames: Size = 0) -> Tracked {
-  var rng = random.new(seed), week = Tracked {}
+fn check_week(
+  seed: u32,
+  places: Size,
+  longest: Size,
+  costs: [Int],
+  renames: Size = 0,
+  saved_as: Format? = none,
+) -> Tracked {
+  var rng = random.new(seed), week = Tracked { saved_as }
   for _ in 0..6 {
-    var day = Tracked {}
+    var day = Tracked { saved_as }
     is_merged = rng.below(2) == 0
     for _ in 0..rng.below(4) {
       pages = List.filled_by(rng.below(longest + 1), _ => Page {
@@ -239,6 +264,20 @@ test "renames between adding and merging agree with the model" {
   )
 
   weeks = List.filled_by(100, seed => check_week(u32(seed), places, 6, costs, renames: 2))
+  expect weeks.sum(week => week.renames) > 100
+  expect weeks.sum(week => week.refusals) > 30
+}
+
+test "a summary that's saved and read back after every change agrees with the model" {
+  format = each(Format.all)
+  (places, costs) = each<(Size, List<Int>)>(
+    (4, [-1, 0, 0, 1]),
+    (24, [0, 0, 1, 10, 100]),
+    (4, [Int.min_value(), -Int.max_value(), -1, 0, 0, 0, 0, 1, Int.max_value(), Int.max_value()]),
+  )
+
+  weeks = List.filled_by(100, seed => check_week(u32(seed), places, 6, costs, 2, format))
+  expect weeks.sum(week => week.histories.size) > 300
   expect weeks.sum(week => week.renames) > 100
   expect weeks.sum(week => week.refusals) > 30
 }

@@ -16,6 +16,8 @@ None.
 10. A refused history, merge or rename leaves no trace.
 11. Merging summaries gives the same answers as adding all their histories to one.
 12. A renamed place and its links have the same figures under the new key as they had under the old one.
+13. A summary that I save and read back answers just as the original would, now and after any later change.
+14. No data that I read gives me a summary whose costs don't add up.
 
 ## Other rules
 ### Trails
@@ -45,3 +47,10 @@ None.
 - Any other rename to a key that's in use fails with `KeyInUse`. The owner wants no call that joins two places.
 - A rename isn't remembered. Later histories and merges that use the new key add to the renamed place, and those that use the old key start a new place, which counts as met then. For rule 11, a summary's earlier histories count as having used the new key.
 - A rename may take time in proportion to the summary's places and links.
+
+### Saving
+- A summary can be saved as JSON or as bytes, alone or inside a record, whenever its keys can. Summaries with other keys work in every other way.
+- What's saved is the totals, and the places and links in the order they were met, with the field names of `Place` and `Link`. Later versions have to go on reading it.
+- Reading is refused if the data is cut short or lacks a figure, or has a negative count, a link from a place to itself, a link to or from a missing place, or costs that don't add up as rule 9 says. The sums are exact, so no part of one has to fit in an Int.
+- A place or a link that's there twice is refused too, since keeping either one would lose the other's figures. Other edits needn't be noticed.
+- Saving and reading take time in proportion to the places and links.

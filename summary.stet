@@ -1,6 +1,8 @@
 // Sums up many histories, by place and by link.
-part summary_rules, proofs/summary
+part saving, summary_rules, proofs/summary
 
+import bytes { Bytes }
+import json { Json }
 import ./detours { Direction, never_essential, unit_cost }
 import ./figures {
   LinkFigures, PlaceFigures, add_to, add_to_link, add_to_place, widen_link, widen_place,

@@ -86,6 +86,7 @@ i>p (2, 0, 0)
 p>r (2, 0, 0)
 END
 
+stet needs src/main.stet --fix
 stet accept
 stet release
 out/main save

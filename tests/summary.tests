@@ -1,5 +1,7 @@
 // Tries a summary as an importer would, on the cases of its tickets and on the edges of its rules.
+import bytes
 import detours { CostOverflow, Direction, KeyInUse, Link, Place, Summary }
+import json
 
 // A history is written as words, such as "a b:10 c*". A word's first letter is its place, a number
 // after a colon is its cost, and a * marks it as essential.
@@ -350,4 +352,69 @@ test "a key that was given up is free again, so two places can trade keys throug
   summary.rename("b", "a")
   summary.rename("t", "b")
   expect answers(summary) == answers(summary_of(["b:1 a:2 b:4 c:8"]))
+}
+
+// A test that calls this is run once for each format.
+fn read_back(summary: Summary<Text>) -> Summary<Text> {
+  if each(true, false) { return json.decode<Summary<Text>>(json.encode(summary)) }
+  bytes.try_decode<Summary<Text>>(bytes.encode(summary)) else panic("it was refused")
+}
+
+test "ties after reading back go by when places and links were met, and not by the listings" {
+  var summary = read_back(summary_of(["a:0 b:0 c:1 b:0"]))
+  expect summary.places().map(place => place.key) == ["c", "a", "b"]
+  expect links(summary) == ["b>c (1, 1, 1)", "a>b (1, 0, 0)", "c>b (1, 0, 0)"]
+
+  add(edit summary, "b:0 c:-1 b:0")
+  expect totals(summary) == (2, 0, 0)
+  expect places(summary)
+    == ["a (1, 1, 0, 0, 0, 0, 0, 0)", "b (4, 2, 0, 0, 0, 0, 2, 0)", "c (2, 2, 0, 0, 2, 2, 0, 0)"]
+
+  expect links(summary) == ["a>b (1, 0, 0)", "b>c (2, 2, 0)", "c>b (2, 0, 0)"]
+}
+
+test "a summary with no places reads back" {
+  histories = each(0, 2)
+  expect answers(read_back(summary_of(List.filled(histories, "")))) == ((histories, 0, 0), [], [])
+}
+
+test "costs whose running sum wouldn't fit read back, and still limit what can be added" {
+  var summary = read_back(summary_of(["a:{most} b:{most} c:-{most}"]))
+  expect totals(summary) == (1, most, most)
+  expect places(summary) == [
+    "a (1, 1, {most}, 0, 0, 0, 0, 0)",
+    "b (1, 1, {most}, 0, 0, 0, 0, 0)",
+    "c (1, 1, -{most}, 0, 0, 0, 0, 0)",
+  ]
+
+  expect links(summary) == ["a>b (1, 0, 0)", "b>c (1, 0, 0)"]
+
+  before = answers(summary)
+  expect add(edit summary, "a:1 d:-1") fails CostOverflow {}
+  expect answers(summary) == before
+}
+
+test "a summary reads back even if all the cost that was lost wouldn't fit in an Int" {
+  summary = summary_of(["a:-{most} a:{most}", "b:0 b:{most}"])
+  expect totals(summary) == (2, most, -most)
+  expect answers(read_back(summary)) == answers(summary)
+}
+
+test "a renamed place reads back under its new key, and the old key stays free" {
+  var original = summary_of(["a b a c"])
+  original.rename("b", "x")
+  var summary = read_back(original)
+  expect summary.rename("x", "c") fails KeyInUse {}
+
+  add(edit summary, "a b a x")
+  expect totals(summary) == (2, 8, 4)
+  expect places(summary) == [
+    "a (4, 2, 2, 2, 0, 0, 2, 4)",
+    "x (2, 2, 1, 1, 1, 1, 0, 0)",
+    "b (1, 1, 0, 1, 1, 1, 0, 0)",
+    "c (1, 1, 1, 0, 0, 0, 0, 0)",
+  ]
+
+  expect links(summary)
+    == ["a>x (2, 1, 2)", "a>b (1, 1, 2)", "x>a (1, 0, 0)", "a>c (1, 0, 0)", "b>a (1, 0, 0)"]
 }

@@ -1,0 +1,219 @@
+// Tries saving with many kinds of key, and reading what's been damaged. summary.tests and
+// summary_model.tests check how a summary behaves once it's read back.
+import bytes { Bytes }
+import codec
+import detours { Link, Place, Summary }
+import json { Json }
+
+// What a saved summary holds. This one can be edited at will, and then written in either format.
+data Saved is Json, Bytes {
+  histories: Int,
+  total_cost: Int,
+  direct_cost: Int,
+  places: List<Place<Text>>,
+  links: List<Link<Text>>,
+}
+
+// Its places were met as h, b, i, r, and its links as h>b, b>i, i>b, b>r.
+fn last_week() -> Summary<Text> {
+  var summary = Summary<Text>()
+  summary.add([("h", 5), ("b", 10), ("i", 40), ("b", 3), ("r", 20)], view => view.0, view => view.1)
+  summary
+}
+
+// Edits last week's saved summary, and reads that. A test that calls this is run for each format.
+fn read_edited(change: fn(edit Saved)) -> Summary<Text>? {
+  var saved = json.decode<Saved>(json.encode(last_week()))
+  change(edit saved)
+  if each(true, false) { return json.try_decode<Summary<Text>>(json.encode(saved)) }
+  bytes.try_decode<Summary<Text>>(bytes.encode(saved))
+}
+
+fn have_same_answers<K: Key + Copy + Owned>(a: Summary<K>, b: Summary<K>) -> Bool {
+  (a.histories, a.total_cost, a.direct_cost) == (b.histories, b.total_cost, b.direct_cost)
+    and a.places() == b.places()
+    and a.links() == b.links()
+    and a.places().all(place => b.place(place.key) == place)
+    and a.links().all(link => b.link(link.from, link.to) == link)
+}
+
+test "data that wasn't changed is accepted, so the refusals below are for their edits" {
+  expect read_edited(_ => {}) is some(summary) and have_same_answers(summary, last_week())
+}
+
+// Users keep these in files, so every later version has to read them.
+const first_json = """
+  \{"histories": 1, "total_cost": 78, "direct_cost": 35, "places": [
+    \{"key": "h", "visits": 1, "histories": 1, "direct_cost": 5, "erased_cost": 0,
+     "dead_ends": 0, "abandoned": 0, "side_trips": 0, "side_trip_cost": 0},
+    \{"key": "b", "visits": 2, "histories": 1, "direct_cost": 10, "erased_cost": 3,
+     "dead_ends": 0, "abandoned": 0, "side_trips": 1, "side_trip_cost": 43},
+    \{"key": "i", "visits": 1, "histories": 1, "direct_cost": 0, "erased_cost": 40,
+     "dead_ends": 1, "abandoned": 1, "side_trips": 0, "side_trip_cost": 0},
+    \{"key": "r", "visits": 1, "histories": 1, "direct_cost": 20, "erased_cost": 0,
+     "dead_ends": 0, "abandoned": 0, "side_trips": 0, "side_trip_cost": 0}
+  ], "links": [
+    \{"from": "h", "to": "b", "followed": 1, "wrong_turns": 0, "wrong_turn_cost": 0},
+    \{"from": "b", "to": "i", "followed": 1, "wrong_turns": 1, "wrong_turn_cost": 43},
+    \{"from": "i", "to": "b", "followed": 1, "wrong_turns": 0, "wrong_turn_cost": 0},
+    \{"from": "b", "to": "r", "followed": 1, "wrong_turns": 0, "wrong_turn_cost": 0}
+  ]}
+  """
+
+const first_bytes = """
+  852b0b2c2f247325bc3de301a409ee00e5042b0bab110c788c9879a025bca9e60100010000004168050002000101182b
+  0341620a00010101000018284169000101000100000041721400a405610ab815481e363732f741624168000100416941
+  62182b010141624169000100417241620001001823184e
+  """
+
+test "what the first version saved is still read" {
+  expect have_same_answers(json.decode<Summary<Text>>(first_json), last_week())
+  saved = codec.from_hex(first_bytes.replace("\n", "")) else panic("it isn't hex")
+  expect bytes.try_decode<Summary<Text>>(saved) is some(summary)
+    and have_same_answers(summary, last_week())
+}
+
+test "data that's cut short anywhere is refused" {
+  text = json.encode(last_week())
+  for size in 0..text.size { expect json.try_decode<Summary<Text>>(text[..size]) is none }
+
+  saved = bytes.encode(last_week())
+  for size in 0..saved.size {
+    expect bytes.try_decode<Summary<Text>>(saved[..size]) is none
+  }
+}
+
+test "data that lacks a field is refused, even where its figure was 0" {
+  name = each("histories", "total_cost", "places", "links", "key", "abandoned", "wrong_turns")
+  text = json.encode(last_week()).replace("\"{name}\"", `"other"`)
+  expect json.try_decode<Summary<Text>>(text) is none
+}
+
+test "costs that don't add up are refused" {
+  expect read_edited(saved => match each(0..3) {
+    0 => saved.places[2].erased_cost = 41
+    1 => saved.places[0].direct_cost = Int.max_value()
+    else => saved.places[1].side_trip_cost = 44
+  }) is none
+}
+
+test "a change to any one cost that's part of a total is refused" {
+  at = each(0..4)
+  cost = each(Int.min_value(), -1, 1, Int.max_value())
+  expect read_edited(saved => match each(0..5) {
+    0 => saved.total_cost = cost
+    1 => saved.direct_cost = cost
+    2 => saved.places[at].direct_cost = cost
+    3 => saved.places[at].erased_cost = cost
+    else => saved.places[at].side_trip_cost = cost
+  }) is none
+}
+
+test "costs that would only add up if their sum wrapped round are refused" {
+  // The total of these four is 2^64 + 43.
+  costs = [Int.max_value(), Int.max_value(), 2, 43]
+  is_erased = each(true, false)
+  expect read_edited(
+    saved => for at, cost in costs {
+      if is_erased {
+        saved.places[at].erased_cost = cost
+      } else {
+        saved.places[at].side_trip_cost = cost
+      }
+    }
+  ) is none
+}
+
+test "any negative count is refused" {
+  at = each(0..4)
+  count = each(-1, Int.min_value())
+  expect read_edited(saved => match each(0..8) {
+    0 => saved.histories = count
+    1 => saved.places[at].visits = count
+    2 => saved.places[at].histories = count
+    3 => saved.places[at].dead_ends = count
+    4 => saved.places[at].abandoned = count
+    5 => saved.places[at].side_trips = count
+    6 => saved.links[at].followed = count
+    else => saved.links[at].wrong_turns = count
+  }) is none
+}
+
+test "a link to or from a missing place, or from a place to itself, is refused" {
+  (from, to) = each<(Text, Text)>(("b", "z"), ("z", "r"), ("b", "b"))
+  expect read_edited(saved => saved.links[3] = Link { ..saved.links[3], from, to }) is none
+}
+
+test "a place that's there twice is refused, though the costs in the data add up" {
+  // h's direct cost is shared between two rows, so either one alone would lose some.
+  expect read_edited(saved => {
+    saved.places.push(Place { ..saved.places[0], direct_cost: 2 })
+    saved.places[0].direct_cost = 3
+  }) is none
+}
+
+test "a link that's there twice is refused" {
+  expect read_edited(saved => saved.links.push(saved.links[each(0..4)])) is none
+}
+
+test "whatever one byte is changed to, a summary that's read has costs that add up" {
+  is_json = each(true, false)
+  saved = if is_json { json.encode(last_week()).into_bytes() } else { bytes.encode(last_week()) }
+  var accepted = 0
+  for at in 0..saved.size {
+    for byte in 0..256 {
+      var damaged = copy saved
+      damaged[at] = u8(byte)
+      summary = if is_json {
+        json.decode<Summary<Text>>(damaged) catch _ { continue }
+      } else {
+        bytes.try_decode<Summary<Text>>(damaged) else continue
+      }
+
+      places = summary.places()
+      expect places.sum(place => place.direct_cost + place.erased_cost) == summary.total_cost
+      expect summary.direct_cost + places.sum(place => place.side_trip_cost) == summary.total_cost
+      accepted += 1
+    }
+  }
+
+  expect accepted > saved.size
+}
+
+// Makes a link from each key to each other, and checks that they all read back.
+fn check_keys<K: Key + Copy + Owned + Json + Bytes<bytes.Anywhere>>(keys: [K]) {
+  var summary = Summary<K>()
+  for from in keys {
+    for to in keys { summary.add([from, to, from], key => key) }
+  }
+
+  expect summary.places().size == keys.size and summary.links().size == keys.size * (keys.size - 1)
+  expect have_same_answers(summary, json.decode<Summary<K>>(json.encode(summary)))
+  expect bytes.try_decode<Summary<K>>(bytes.encode(summary)) is some(read_back)
+    and have_same_answers(summary, read_back)
+}
+
+const odd_texts: List<Text> = ["", "a>b", "a,b", "say \"a\"\nor b", "a", "b"]
+
+test "keys that are whole numbers, pairs or odd texts read back as they were" {
+  check_keys([0, -1, 7, 2.pow(53) + 1, Int.min_value(), Int.max_value()])
+  check_keys(odd_texts.map(text => (1, text)) + [(-1, "a")])
+  check_keys(odd_texts)
+}
+
+test "keys that are optionals, lists or nothing at all read back as they were" {
+  check_keys<Int?>([none, 0, 1])
+  check_keys<List<Text>>([[], [""], ["a", "b"], ["a,b"]])
+  check_keys([()])
+}
+
+data Address { site: Text, page: Int }
+data Report is Json, Bytes { summary: Summary<Address> }
+
+test "inside a record, a key that's a data record needs no line of its own" {
+  var report = Report { summary: Summary() }
+  report.summary.add([1, 2, 1], page => Address { site: "help", page })
+  expect have_same_answers(report.summary, json.decode<Report>(json.encode(report)).summary)
+  expect bytes.try_decode<Report>(bytes.encode(report)) is some(read_back)
+    and have_same_answers(report.summary, read_back.summary)
+}

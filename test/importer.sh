@@ -12,10 +12,17 @@ stet add "$package" local/detours > added
 if grep -E 'unproved guard|may not terminate' added; then exit 1; fi
 
 cat > src/main.stet <<'END'
+import bytes { Bytes }
+import json { Json }
 import ./careful
 import local/detours
 
 data View { page: Text, zoom: F64 }
+
+// These keys can be saved in one format only, or in none.
+data Slug is Json { text: Text }
+data Timings is Bytes { summary: detours.Summary<Duration> }
+type Unsaved { number: Int }
 
 fn main() {
   borrowed = detours.erase_loops(["a", "b", "a", "c"], url => url)
@@ -46,12 +53,30 @@ fn main() {
   Console.print("{deep.links().size}")
   deep.rename((0, true), (0, false))
   Console.print("{deep.link((0, false), (1, true))?.wrong_turn_cost else 0}")
+
+  careful.print_read_back(summary)
+  deep_again = bytes.try_decode<detours.Summary<(Int, Bool)>>(bytes.encode(deep))
+  Console.print("{deep_again?.links() == deep.links()}")
+
+  var slugs = detours.Summary<Slug>()
+  slugs.add(urls, text => Slug { text })
+  Console.print("{json.decode<detours.Summary<Slug>>(json.encode(slugs)).total_cost}")
+
+  var timings = Timings { summary: detours.Summary() }
+  timings.summary.add([1s, 2s, 1s], wait => wait)
+  Console.print("{bytes.try_decode<Timings>(bytes.encode(timings))?.summary.total_cost else 0}")
+
+  var unsaved = detours.Summary<Unsaved>()
+  unsaved.add([1, 2], number => Unsaved { number })
+  Console.print("{unsaved.links().size}")
 }
 END
 
 cat > src/careful.stet <<'END'
 must not panic
 
+import bytes
+import json
 import local/detours
 
 pub fn print_detours(urls: [Text]) {
@@ -72,8 +97,15 @@ pub fn print_worst(day: detours.Summary<Text>, urls: [Text]) {
   if week.links().first() is some(link) { Console.print("{link.from}>{link.to}") }
   week.rename("z", "b") catch detours.KeyInUse(e) { Console.print("{e}") }
 }
+
+pub fn print_read_back(week: detours.Summary<Text>) {
+  from_json = json.try_decode<detours.Summary<Text>>(json.encode(week))
+  from_bytes = bytes.try_decode<detours.Summary<Text>>(bytes.encode(week))
+  Console.print("{from_json?.histories else 0} {from_bytes?.histories else 0}")
+}
 END
 
+stet accept
 stet release
 out/main > printed
 diff - printed <<'END'
@@ -90,6 +122,11 @@ z>b
 the summary already has another place with the new key
 200000
 200000
+2 2
+true
+4
+3
+1
 END
 
 # A development build runs even the contracts that are proved, and complains of a slow one.

@@ -1,5 +1,7 @@
 // Sums up as many histories, and as deep a one, as a summary is meant for.
+import bytes
 import detours { Direction, Summary }
+import json
 import random
 import unix { Process }
 
@@ -39,8 +41,8 @@ fn browse(edit rng: random.Rng, among: Size) -> List<Text> {
 }
 
 fn peak_memory() -> Int {
-  :ok(_, _, bytes) = Process.resource_usage() else panic("the peak memory can't be read")
-  bytes
+  :ok(_, _, peak) = Process.resource_usage() else panic("the peak memory can't be read")
+  peak
 }
 
 // This has to run first, since it reads the process's peak memory.
@@ -73,6 +75,33 @@ fn check_many_histories() {
   if merged.places() != whole.places() or merged.links() != whole.links() {
     panic("merging gave different answers")
   }
+}
+
+fn check_read_back(original: Summary<Text>, read_back: Summary<Text>?) {
+  summary = read_back else panic("what was saved was refused")
+  if summary.histories != original.histories
+      or summary.total_cost != original.total_cost
+      or summary.direct_cost != original.direct_cost
+      or summary.places() != original.places()
+      or summary.links() != original.links() {
+    panic("what was read back gave different answers")
+  }
+}
+
+// Nearly every move is a link of its own, so there are almost two million.
+fn check_saving() {
+  var rng = random.new(3), summary = Summary<Text>()
+  for _ in 0..histories {
+    summary.add(List.filled_by(10, _ => "/help/{rng.below(places)}"), url => url)
+  }
+
+  timed("saving and reading JSON", () => {
+    check_read_back(summary, json.try_decode<Summary<Text>>(json.encode(summary)))
+  })
+
+  timed("saving and reading bytes", () => {
+    check_read_back(summary, bytes.try_decode<Summary<Text>>(bytes.encode(summary)))
+  })
 }
 
 // The place is at one end of every link, so each of them has to be renamed.
@@ -109,6 +138,7 @@ fn check_deep_history(direction: Direction) {
 fn main() {
   timed("many histories of a few places", check_memory_is_flat)
   timed("many histories of many places", check_many_histories)
+  check_saving()
   timed("renaming a place with a million links", check_rename)
   for direction in Direction.all {
     timed("one deep history, {direction}", () => check_deep_history(direction))

@@ -19,6 +19,19 @@ internal data PlaceFigures<N> {
 // A link's figures, without its keys. Link says what each one is.
 internal data LinkFigures<N> { followed: N, wrong_turns: N, wrong_turn_cost: N }
 
+// Whether no count is negative. A cost may be.
+internal spec fn has_place_counts(place: PlaceFigures<i128>) -> Bool {
+  place.visits >= 0
+    and place.histories >= 0
+    and place.dead_ends >= 0
+    and place.abandoned >= 0
+    and place.side_trips >= 0
+}
+
+internal spec fn has_link_counts(link: LinkFigures<i128>) -> Bool {
+  link.followed >= 0 and link.wrong_turns >= 0
+}
+
 internal fn widen_place(figures: PlaceFigures<Int>) -> PlaceFigures<i128> {
   PlaceFigures {
     visits: figures.visits,

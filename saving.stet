@@ -21,6 +21,8 @@ pub Summary<K: Key + Copy + Owned> is StandIn {
   rejection = "must have costs that add up, no negative count, no repeats and no stray link"
 
   fn stand_in(self) -> SavedSummary<K> {
+    claim result.is_sound() and result.holds(self)
+
     SavedSummary {
       histories: @histories,
       total_cost: @total_cost,
@@ -31,6 +33,9 @@ pub Summary<K: Key + Copy + Owned> is StandIn {
   }
 
   fn from_stand_in(take saved: SavedSummary<K>) -> Summary<K>? {
+    claim (result is not none) == (old saved).is_sound()
+    claim if result is some(summary) { (old saved).holds(summary) }
+
     if not saved.has_no_negative_count() or not saved.costs_add_up() { return none }
 
     by_place = try table_of(saved.places, place => place.key, figures_of_place)
@@ -57,9 +62,17 @@ fn table_of<R, K: Key + Copy, V: Copy>(
   key: fn(R) -> K,
   value: fn(R) -> V,
 ) -> Map<K, V>? {
+  claim (result is not none) == are_distinct(rows.map(key))
+  claim if result is some(table) {
+    identical(table.keys(), rows.map(key)) and identical(table.values(), rows.map(value))
+  }
+
   var table = Map<K, V>()
   table.reserve(rows.size)
-  for row in rows {
+  for done, row in rows {
+    invariant identical(table.keys(), rows[..done].map(key))
+    invariant identical(table.values(), rows[..done].map(value))
+
     if table.has(key(row)) { return none }
     table.put(key(row), value(row))
   }

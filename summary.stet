@@ -5,7 +5,8 @@ import bytes { Bytes }
 import json { Json }
 import ./detours { Direction, never_essential, unit_cost }
 import ./figures {
-  LinkFigures, PlaceFigures, add_to, add_to_link, add_to_place, widen_link, widen_place,
+  LinkFigures, PlaceFigures, add_to, add_to_link, add_to_place, has_link_counts, has_place_counts,
+  widen_link, widen_place,
 }
 import ./tally { Tally, are_between, map_values, tally_history }
 import ./trail { CostOverflow }
@@ -52,6 +53,11 @@ pub type Summary<K: Key + Copy + Owned> {
   // So a key that no place has is free for a rename, among the links too.
   claim are_between(@by_link.keys(), @by_place.keys())
 
+  // A reader refuses what breaks these, so every summary has to keep them to be read back.
+  claim @histories >= 0
+  claim every _, place in @by_place { has_place_counts(widen_place(place)) }
+  claim every keys, link in @by_link { keys.0 != keys.1 and has_link_counts(widen_link(link)) }
+
 // Returns a summary of no histories.
 pub fn Summary.new() -> Summary<K> { Summary {} }
 
@@ -92,7 +98,10 @@ pub fn Summary.merge(edit self, other: Summary<K>) fails CostOverflow {
 }
 
 fn Summary.tally(self) -> Tally<K> {
-  claim result.is_balanced() and result.has_linked_places() and @has_figures_of(result)
+  claim result.is_balanced()
+    and result.has_linked_places()
+    and result.has_counts()
+    and @has_figures_of(result)
 
   Tally {
     histories: @histories,
@@ -105,7 +114,7 @@ fn Summary.tally(self) -> Tally<K> {
 
 // This is the only way that a figure changes, so adding and merging follow the same rules.
 fn Summary.include(edit self, more: Tally<K>) fails CostOverflow {
-  proved require more.is_balanced() and more.has_linked_places()
+  proved require more.is_balanced() and more.has_linked_places() and more.has_counts()
 
   claim if fails { identical(self, old self) }
   claim if succeeds { @is_sum_of(old self, more) }

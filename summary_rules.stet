@@ -1,5 +1,5 @@
-// What it means to add to a summary, to merge two, or to rename a place. These definitions are only
-// for claims, and share no code with the changes themselves.
+// What it means to add to a summary, to merge two, to rename a place, or to save one. These
+// definitions are only for claims, and share no code with the changes themselves.
 part of summary
 
 // A place's or a link's figures as exact numbers. They're all 0 if it was never met.
@@ -197,4 +197,37 @@ spec fn ranks_above(cost: Int, met: Int?, other_cost: Int, other_met: Int?) -> B
   met is some(first)
     and other_met is some(second)
     and (cost > other_cost or (cost == other_cost and first < second))
+}
+
+// Whether a reader should accept this data.
+spec fn SavedSummary.is_sound<K: Key + Copy>(self) -> Bool {
+  keys = @places.map(place => place.key)
+  @histories >= 0
+    and (every place in @places {
+      place.visits >= 0
+        and place.histories >= 0
+        and place.dead_ends >= 0
+        and place.abandoned >= 0
+        and place.side_trips >= 0
+    })
+    and (every link in @links { link.followed >= 0 and link.wrong_turns >= 0 })
+    and (every link in @links {
+      link.from != link.to and keys.has(link.from) and keys.has(link.to)
+    })
+    and are_distinct(keys)
+    and are_distinct(@links.map(link => (link.from, link.to)))
+    and @places.sum(place => place.direct_cost) == @direct_cost
+    and @direct_cost + @places.sum(place => place.erased_cost) == @total_cost
+    and @direct_cost + @places.sum(place => place.side_trip_cost) == @total_cost
+}
+
+// Whether this data has a summary's totals, and its places and links in the order they were met.
+spec fn SavedSummary.holds<K: Key + Copy + Owned>(self, summary: Summary<K>) -> Bool {
+  @histories == summary.histories
+    and @total_cost == summary.total_cost
+    and @direct_cost == summary.direct_cost
+    and identical(@places.map(place => place.key), summary.by_place.keys())
+    and identical(@links.map(link => (link.from, link.to)), summary.by_link.keys())
+    and (every place in @places { summary.place(place.key) == place })
+    and every link in @links { summary.link(link.from, link.to) == link }
 }

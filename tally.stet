@@ -2,7 +2,7 @@
 part proofs/tally
 
 import ./detours { Direction, erase_loops }
-import ./figures { LinkFigures, PlaceFigures }
+import ./figures { LinkFigures, PlaceFigures, has_link_counts, has_place_counts }
 import ./trail { Line, SideTrip, Trail, Visit, count_visits, follow_on }
 
 // Figures that are ready to be added to a summary, with keys in the order they were met.
@@ -22,7 +22,14 @@ internal spec fn Tally.is_balanced(self) -> Bool {
 }
 
 internal spec fn Tally.has_linked_places<K: Key + Copy>(self) -> Bool {
-  are_between(@links.keys(), @places.keys())
+  are_between(@links.keys(), @places.keys()) and every keys, _ in @links { keys.0 != keys.1 }
+}
+
+// Whether no count is negative.
+internal spec fn Tally.has_counts(self) -> Bool {
+  @histories >= 0
+    and (every _, place in @places { has_place_counts(place) })
+    and every _, link in @links { has_link_counts(link) }
 }
 
 // Whether both ends of every link are among the places.
@@ -57,7 +64,7 @@ internal fn tally_history<T, K: Key + Copy + Owned>(
     result.is_balanced() and result.histories == 1 and result.total_cost == visits.sum(cost)
   }
 
-  claim if succeeds { result.has_linked_places() }
+  claim if succeeds { result.has_linked_places() and result.has_counts() }
 
   history = visits.map(visit => Described {
     key: key(visit),
@@ -77,7 +84,7 @@ internal fn tally_history<T, K: Key + Copy + Owned>(
 }
 
 fn tally_of<K: Key + Copy + Owned>(trail: Trail<Described<K>>) -> Tally<K> {
-  claim result.is_balanced() and result.has_linked_places()
+  claim result.is_balanced() and result.has_linked_places() and result.has_counts()
   claim result.histories == 1
     and result.total_cost == trail.total_cost
     and result.direct_cost == trail.direct_cost
@@ -149,11 +156,13 @@ fn log_links<K: Key + Copy + Owned>(
   departures: Departures,
 ) -> Map<(K, K), LinkLog> {
   claim every link, _ in result { is_visited(lines, link.0) and is_visited(lines, link.1) }
+  claim every link, _ in result { link.0 != link.1 }
 
   var logs = Map<(K, K), LinkLog>()
   var previous: read Visit<Described<K>>? = none
   for line in lines {
     invariant every link, _ in logs { is_visited(lines, link.0) and is_visited(lines, link.1) }
+    invariant every link, _ in logs { link.0 != link.1 }
     invariant if previous is some(from) { is_visited(lines, from.item.key) }
 
     :visit(to) = line.step else continue
@@ -173,7 +182,7 @@ fn log_links<K: Key + Copy + Owned>(
 
 fn PlaceLog.figures(self) -> PlaceFigures<i128> {
   claim result.direct_cost == @direct_cost() and result.erased_cost == @erased_cost()
-  claim result.side_trip_cost == @side_trip_costs.sum()
+  claim result.side_trip_cost == @side_trip_costs.sum() and has_place_counts(result)
 
   dead_ends = @visits.count(visit => visit.is_dead_end)
   is_abandoned = dead_ends > 0 and not @visits.any(visit => visit.is_direct)

@@ -1,4 +1,5 @@
-// Why adding key by key keeps a summary's totals, and why it doesn't matter how it's grouped.
+// Why adding key by key keeps a summary's totals, why it doesn't matter how it's grouped, and why
+// saving loses nothing.
 part of summary
 
 spec fn are_distinct<K: Exact + Equal>(keys: [K]) -> Bool {
@@ -150,5 +151,24 @@ internal proof fn merges_are_identical<K: Key + Copy + Owned>(
 
   prove every i, keys in a.by_link.keys() { a.by_link.value_at(i) == b.by_link.value_at(i) } by {
     prove a.at_link(keys) == b.at_link(keys)
+  }
+}
+
+internal proof fn stand_in_loses_nothing<K: Key + Copy + Owned>(summary: Summary<K>) {
+  claim identical(Summary<K>.from_stand_in(summary.stand_in()), summary)
+
+  maps_go_by_entries()
+  if Summary<K>.from_stand_in(summary.stand_in()) is some(again) {
+    prove every i, key in summary.by_place.keys() {
+      again.by_place.value_at(i) == summary.by_place.value_at(i)
+    } by {
+      prove again.place(key) == summary.place(key)
+    }
+
+    prove every i, keys in summary.by_link.keys() {
+      again.by_link.value_at(i) == summary.by_link.value_at(i)
+    } by {
+      prove again.link(keys.0, keys.1) == summary.link(keys.0, keys.1)
+    }
   }
 }

@@ -162,12 +162,14 @@ internal proof fn stand_in_loses_nothing<K: Key + Copy + Owned>(summary: Summary
     prove every i, key in summary.by_place.keys() {
       again.by_place.value_at(i) == summary.by_place.value_at(i)
     } by {
+      // Both lookups give the saved row, which has every figure.
       prove again.place(key) == summary.place(key)
     }
 
     prove every i, keys in summary.by_link.keys() {
       again.by_link.value_at(i) == summary.by_link.value_at(i)
     } by {
+      // The same goes for a link.
       prove again.link(keys.0, keys.1) == summary.link(keys.0, keys.1)
     }
   }

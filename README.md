@@ -1,5 +1,5 @@
 # detours
-A Stet package that erases the loops from a list of visited places. It leaves a direct trail, and a nested account of every side trip, with its dead ends and its cost. A summary adds up many such lists, by place and by link.
+A Stet package that erases the loops from a list of visited places. It leaves a direct trail, and a nested account of every side trip, with its dead ends and its cost. A summary adds up many such lists, by place and by link, and can be saved for a later run.
 
 Add it to your project with `stet add PATH/TO/THIS/FOLDER local/detours`.
 
@@ -132,8 +132,59 @@ A link is a move from one place straight to a different one, in the order it hap
 
 A summary's memory grows with its different places and links, and `add` takes time in proportion to its history. With Int keys, 200,000 histories of ten random visits over 50,000 places take about a second and 100 MB, and with short Text keys, two or three seconds and 430 MB. One history of a million deeply nested visits takes about a second, and 600 MB while it's being added.
 
+## Saving a summary
+A summary can be saved as JSON or as bytes, alone or inside a record of your own, whenever its keys can. Summaries with other keys work in every other way. This weekly report adds to what its last run saved.
+
+```stet
+import io
+import json { Json }
+import local/detours
+
+data Report { weeks: Int, summary: detours.Summary<Text> }
+Report is Json { is_saved = true }
+
+fn read_report() -> Report {
+  // Only a missing file starts afresh. A damaged one stops the run, and isn't overwritten.
+  saved = io.read("report.json") catch io.Error { reason: :missing, .. } {
+    return Report { weeks: 0, summary: detours.Summary() }
+  }
+
+  json.decode<Report>(saved)
+}
+
+fn main() {
+  var report = read_report()
+  report.weeks += 1
+  report.summary.add(["/", "/billing", "/invoices", "/billing", "/refunds"], key: url => url)
+  io.save("report.json", json.encode(report))
+
+  // This prints 1 on the first run, and 2 on the second.
+  Console.print("{report.summary.link("/billing", "/invoices")?.wrong_turns else 0}")
+}
+```
+
+| A summary alone | To save it | To read it back | If that's refused |
+|-|-|-|-|
+| As JSON | `json.encode(summary)` | `json.decode<detours.Summary<Text>>(saved)` | It fails with a `json.Error` |
+| As bytes | `bytes.encode(summary)` | `bytes.try_decode<detours.Summary<Text>>(saved)` | It returns none |
+
+For a record in bytes, write `Report is Bytes`. If the key is a record or a variant of yours, give it a line too, such as `Page is Json, Bytes`, to save a summary alone. A key has to read back equal to what was saved, so don't `skip` any of its fields.
+
+What's read back gives the same totals, listings and lookups as the original. Later adds, merges and renames give the same answers and refusals, ties included.
+
+Reading is refused, with no crash, if the data:
+- is cut short, or lacks a figure
+- has a negative count
+- has a link from a place to itself, or to or from a missing place
+- has the same place or link twice
+- has places whose direct, erased or side trips' costs don't add up to its totals
+
+**Other edits may not be noticed,** since there's no checksum. A count that's wrong but not negative is accepted, and so are a changed `wrong_turn_cost`, a link that was removed, a cost that was moved to another place, and a new order of ties.
+
+Saving and reading take time in proportion to the places and links. For 50,000 places and 1.8 million links with short Text keys, the two together take about a second, and 600 MB on top of the original summary. That one is 170 MB as JSON, and 50 MB as bytes.
+
 ## When a page moves
-Say /billing has become /payments. To carry last week's summary over to the new address, rename the place there **before you merge** this week's in.
+Say /billing has become /payments. To carry last week's summary over to the new address, read it back, and rename the place there **before you merge** this week's in. This example makes both in one run, to be short.
 
 ```stet
 import local/detours
@@ -181,10 +232,14 @@ And of a summary:
 - `places()` and `links()` list each place and link once, with the figures that looking it up gives, and the highest cost first. Ties keep the order in which the summary took them in.
 - After a rename, the new key gives the figures that the old key gave, for the place and for each link to or from it, and the old key gives nothing. The other keys, all the figures and totals, and the order of ties stay as they were.
 - A rename is refused just when the two keys differ and both are places. If they're equal, or the old key isn't a place, the summary stays exactly as it was.
+- No count is ever negative, and no link leads from a place to itself.
+- The totals, places and links that a summary saves read back unchanged, as JSON and as bytes. They're always accepted, and give exactly that summary again, down to the order of ties.
+- Totals, places and links that were read are refused just when they have a negative count, a link from a place to itself or to or from a missing place, a repeated place or link, or costs that don't add up. Otherwise the summary has just those figures. So no data gives you one whose costs don't add up.
 
 ### Where the proofs stop
-- The rules are proved for two kinds of visit: records with an Int key and any cost, essential or not, and plain text with the default cost and nothing essential. That merging matches adding is proved for the records alone, and assumes that Maps with the same entries in the same order behave alike. Other types run the same code, but your release doesn't prove the rules for them.
+- The rules are proved for two kinds of visit: records with an Int key and any cost, essential or not, and plain text with the default cost and nothing essential. That merging matches adding is proved for the records alone, and assumes that Maps with the same entries in the same order behave alike. Saving is proved for Int and Text keys, and makes the same assumption. Other types run the same code, but your release doesn't prove the rules for them.
 - The proofs don't cover running out of memory, or a `key`, `cost` or `is_essential` of yours that panics, never returns or has effects.
+- Saving is proved in two halves: from a summary to a record of its totals, places and links and back, and from that record to JSON or bytes and back. That `encode` and `decode` join the two up is only tested.
 - A side trip doesn't say which history it's from. If another history's trail has an equal one, its `steps_in` accepts yours, and returns that history's visits.
 - Your own guards may not be provable from these rules. Under `must not panic`, test `has(trip)` before `steps_in(trip)`, and write `views.get(trip.left_at)` in place of `views[trip.left_at]`.
 
@@ -196,4 +251,7 @@ And of a summary:
 - Working out one history's figures: its direct cost, what it adds to each place and link, and which of those it met first. Also that this fails only if `erase_loops` would, and that a `Place` or a `Link` has each figure in the right field. These are compared with a slow model on every history of up to five visits among three places, and on generated runs of adding, merging and renaming, some with extreme costs.
 - That `add` takes time in proportion to its history, and that more histories of the same places and links take no more memory. test/large_summary.stet adds 200,000 histories over 50,000 places, and one of a million visits, under a time limit.
 - That a rename takes time in proportion to the summary. The same script renames a place that has a million links, under a time limit.
+- Saving a summary and reading it back as a whole. That's compared with the slow model after every step of generated runs, tried with other kinds of key, and done across two runs of a program (test/restart.sh).
+- That data which is cut short or lacks a figure is refused, and that what this version saves can still be read.
+- That saving and reading take time in proportion to the summary. test/large_summary.stet does both for almost two million links, under a time limit.
 - That another program can add the package with no warning of a panic or an endless loop, and be released with its own types (test/importer.sh).

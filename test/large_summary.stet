@@ -1,9 +1,8 @@
 // Sums up as many histories, and as deep a one, as a summary is meant for.
-import bytes
 import detours { Direction, Summary }
-import json
 import random
 import unix { Process }
+import /tests/comparing { Format, have_same_answers }
 
 const histories = 200_000
 const places = 50_000
@@ -72,20 +71,7 @@ fn check_many_histories() {
 
   check_totals(whole, 10 * histories)
   if whole.histories != histories or whole.places().size != places { panic("some were lost") }
-  if merged.places() != whole.places() or merged.links() != whole.links() {
-    panic("merging gave different answers")
-  }
-}
-
-fn check_read_back(original: Summary<Text>, read_back: Summary<Text>?) {
-  summary = read_back else panic("what was saved was refused")
-  if summary.histories != original.histories
-      or summary.total_cost != original.total_cost
-      or summary.direct_cost != original.direct_cost
-      or summary.places() != original.places()
-      or summary.links() != original.links() {
-    panic("what was read back gave different answers")
-  }
+  if not have_same_answers(whole, merged) { panic("merging gave different answers") }
 }
 
 // Nearly every move is a link of its own, so there are almost two million.
@@ -95,13 +81,13 @@ fn check_saving() {
     summary.add(List.filled_by(10, _ => "/help/{rng.below(places)}"), url => url)
   }
 
-  timed("saving and reading JSON", () => {
-    check_read_back(summary, json.try_decode<Summary<Text>>(json.encode(summary)))
-  })
-
-  timed("saving and reading bytes", () => {
-    check_read_back(summary, bytes.try_decode<Summary<Text>>(bytes.encode(summary)))
-  })
+  for format in Format.all {
+    timed("saving and reading {format}", () => {
+      if not have_same_answers(summary, format.read_back(summary)) {
+        panic("what was read back gave different answers")
+      }
+    })
+  }
 }
 
 // The place is at one end of every link, so each of them has to be renamed.
@@ -112,9 +98,7 @@ fn check_rename() {
   summary.add(walk, place => place)
   summary.rename(0, -1)
   expected.add(walk, place => if place == 0 { -1 } else { place })
-  if summary.places() != expected.places() or summary.links() != expected.links() {
-    panic("the rename changed more than the key")
-  }
+  if not have_same_answers(expected, summary) { panic("the rename changed more than the key") }
 }
 
 // The visitor goes out through half a million places, and comes back the same way.

@@ -4,6 +4,7 @@ import bytes { Bytes }
 import codec
 import detours { Link, Place, Summary }
 import json { Json }
+import ./comparing { Format, have_same_answers }
 
 // What a saved summary holds. This one can be edited at will, and then written in either format.
 data Saved is Json, Bytes {
@@ -25,20 +26,12 @@ fn last_week() -> Summary<Text> {
 fn read_edited(change: fn(edit Saved)) -> Summary<Text>? {
   var saved = json.decode<Saved>(json.encode(last_week()))
   change(edit saved)
-  if each(true, false) { return json.try_decode<Summary<Text>>(json.encode(saved)) }
-  bytes.try_decode<Summary<Text>>(bytes.encode(saved))
-}
-
-fn have_same_answers<K: Key + Copy + Owned>(a: Summary<K>, b: Summary<K>) -> Bool {
-  (a.histories, a.total_cost, a.direct_cost) == (b.histories, b.total_cost, b.direct_cost)
-    and a.places() == b.places()
-    and a.links() == b.links()
-    and a.places().all(place => b.place(place.key) == place)
-    and a.links().all(link => b.link(link.from, link.to) == link)
+  format = each(Format.all)
+  format.decode<Summary<Text>>(format.encode(saved))
 }
 
 test "data that wasn't changed is accepted, so the refusals below are for their edits" {
-  expect read_edited(_ => {}) is some(summary) and have_same_answers(summary, last_week())
+  expect read_edited(_ => {}) is some(summary) and have_same_answers(last_week(), summary)
 }
 
 // Users keep these in files, so every later version has to read them.
@@ -67,20 +60,16 @@ const first_bytes = """
   """
 
 test "what the first version saved is still read" {
-  expect have_same_answers(json.decode<Summary<Text>>(first_json), last_week())
+  expect have_same_answers(last_week(), json.decode<Summary<Text>>(first_json))
   saved = codec.from_hex(first_bytes.replace("\n", "")) else panic("it isn't hex")
   expect bytes.try_decode<Summary<Text>>(saved) is some(summary)
-    and have_same_answers(summary, last_week())
+    and have_same_answers(last_week(), summary)
 }
 
 test "data that's cut short anywhere is refused" {
-  text = json.encode(last_week())
-  for size in 0..text.size { expect json.try_decode<Summary<Text>>(text[..size]) is none }
-
-  saved = bytes.encode(last_week())
-  for size in 0..saved.size {
-    expect bytes.try_decode<Summary<Text>>(saved[..size]) is none
-  }
+  format = each(Format.all)
+  saved = format.encode(last_week())
+  for size in 0..saved.size { expect format.decode<Summary<Text>>(saved[..size]) is none }
 }
 
 test "data that lacks a field is refused, even where its figure was 0" {
@@ -157,19 +146,14 @@ test "a link that's there twice is refused" {
 }
 
 test "whatever one byte is changed to, a summary that's read has costs that add up" {
-  is_json = each(true, false)
-  saved = if is_json { json.encode(last_week()).into_bytes() } else { bytes.encode(last_week()) }
+  format = each(Format.all)
+  saved = format.encode(last_week())
   var accepted = 0
   for at in 0..saved.size {
     for byte in 0..256 {
       var damaged = copy saved
       damaged[at] = u8(byte)
-      summary = if is_json {
-        json.decode<Summary<Text>>(damaged) catch _ { continue }
-      } else {
-        bytes.try_decode<Summary<Text>>(damaged) else continue
-      }
-
+      summary = format.decode<Summary<Text>>(damaged) else continue
       places = summary.places()
       expect places.sum(place => place.direct_cost + place.erased_cost) == summary.total_cost
       expect summary.direct_cost + places.sum(place => place.side_trip_cost) == summary.total_cost
@@ -188,9 +172,7 @@ fn check_keys<K: Key + Copy + Owned + Json + Bytes<bytes.Anywhere>>(keys: [K]) {
   }
 
   expect summary.places().size == keys.size and summary.links().size == keys.size * (keys.size - 1)
-  expect have_same_answers(summary, json.decode<Summary<K>>(json.encode(summary)))
-  expect bytes.try_decode<Summary<K>>(bytes.encode(summary)) is some(read_back)
-    and have_same_answers(summary, read_back)
+  for format in Format.all { expect have_same_answers(summary, format.read_back(summary)) }
 }
 
 const odd_texts: List<Text> = ["", "a>b", "a,b", "say \"a\"\nor b", "a", "b"]
@@ -213,7 +195,5 @@ data Report is Json, Bytes { summary: Summary<Address> }
 test "inside a record, a key that's a data record needs no line of its own" {
   var report = Report { summary: Summary() }
   report.summary.add([1, 2, 1], page => Address { site: "help", page })
-  expect have_same_answers(report.summary, json.decode<Report>(json.encode(report)).summary)
-  expect bytes.try_decode<Report>(bytes.encode(report)) is some(read_back)
-    and have_same_answers(report.summary, read_back.summary)
+  expect have_same_answers(report.summary, each(Format.all).read_back(report).summary)
 }

@@ -1,7 +1,6 @@
 // Tries a summary as an importer would, on the cases of its tickets and on the edges of its rules.
-import bytes
 import detours { CostOverflow, Direction, KeyInUse, Link, Place, Summary }
-import json
+import ./comparing { Format, have_same_answers }
 
 // A history is written as words, such as "a b:10 c*". A word's first letter is its place, a number
 // after a colon is its cost, and a * marks it as essential.
@@ -47,10 +46,6 @@ fn link_line(link: Link<Text>) -> Text {
 }
 
 fn links(summary: Summary<Text>) -> List<Text> { summary.links().map(link_line) }
-
-fn answers(summary: Summary<Text>) -> ((Int, Int, Int), List<Text>, List<Text>) {
-  (totals(summary), places(summary), links(summary))
-}
 
 fn merged(take summary: Summary<Text>, other: Summary<Text>) -> Summary<Text> {
   summary.merge(other)
@@ -194,9 +189,9 @@ test "a history is refused if only a link's cost wouldn't fit" {
   // The second wrong turn's cost is in a nested side trip, so it's at other places than the
   // first's.
   var summary = summary_of(["a:0 b:{most} a:0 c:-10"])
-  before = answers(summary)
+  before = copy summary
   expect add(edit summary, "a:0 b:0 d:1 b:0 a:0") fails CostOverflow {}
-  expect answers(summary) == before
+  expect have_same_answers(before, summary)
 }
 
 test "a summary that's merged in loses ties to the one that it joins" {
@@ -204,10 +199,19 @@ test "a summary that's merged in loses ties to the one that it joins" {
   second = summary_of(["b a"])
   a = "a (2, 2, 2, 0, 0, 0, 0, 0)"
   b = "b (2, 2, 2, 0, 0, 0, 0, 0)"
-  expect answers(merged(first, second)) == ((3, 4, 4), [a, b], ["a>b (1, 0, 0)", "b>a (1, 0, 0)"])
-  expect answers(merged(second, first)) == ((3, 4, 4), [b, a], ["b>a (1, 0, 0)", "a>b (1, 0, 0)"])
-  expect answers(merged(first, Summary())) == answers(first)
-  expect answers(merged(second, Summary())) == answers(second)
+
+  in_order = merged(first, second)
+  expect totals(in_order) == (3, 4, 4)
+  expect places(in_order) == [a, b]
+  expect links(in_order) == ["a>b (1, 0, 0)", "b>a (1, 0, 0)"]
+
+  swapped = merged(second, first)
+  expect totals(swapped) == (3, 4, 4)
+  expect places(swapped) == [b, a]
+  expect links(swapped) == ["b>a (1, 0, 0)", "a>b (1, 0, 0)"]
+
+  expect have_same_answers(first, merged(first, Summary()))
+  expect have_same_answers(second, merged(second, Summary()))
 }
 
 test "ties after a merge go by when places and links were met, and not by how they were listed" {
@@ -227,9 +231,9 @@ test "a merge is refused if a count wouldn't fit" {
   for _ in 0..doublings { summary.merge(summary) }
   expect summary.histories == 2.pow(doublings)
 
-  before = answers(summary)
+  before = copy summary
   expect summary.merge(summary) fails CostOverflow {}
-  expect answers(summary) == before
+  expect have_same_answers(before, summary)
 }
 
 test "a merge only needs its final figures to fit" {
@@ -318,7 +322,8 @@ test "renaming a key that was never met, or a place to its own key, changes noth
 
   var empty = Summary<Text>()
   empty.rename("a", "b")
-  expect answers(empty) == ((0, 0, 0), [], [])
+  expect totals(empty) == (0, 0, 0)
+  expect places(empty).is_empty() and links(empty).is_empty()
 }
 
 test "after a rename, it's the new key whose cost has to fit" {
@@ -341,9 +346,9 @@ test "after a rename, it's the new key whose cost has to fit" {
 test "a rename to another place's key is refused, and leaves no trace" {
   // The other place is linked to b, has the same neighbor as b, or has no links at all.
   var summary = summary_of(["h:5 b:10 i:40 b:3", "h:4 p:6", "q:0"])
-  before = answers(summary)
+  before = copy summary
   expect summary.rename("b", each("i", "p", "q")) fails KeyInUse {}
-  expect answers(summary) == before
+  expect have_same_answers(before, summary)
 }
 
 test "a key that was given up is free again, so two places can trade keys through a spare one" {
@@ -351,17 +356,11 @@ test "a key that was given up is free again, so two places can trade keys throug
   summary.rename("a", "t")
   summary.rename("b", "a")
   summary.rename("t", "b")
-  expect answers(summary) == answers(summary_of(["b:1 a:2 b:4 c:8"]))
-}
-
-// A test that calls this is run once for each format.
-fn read_back(summary: Summary<Text>) -> Summary<Text> {
-  if each(true, false) { return json.decode<Summary<Text>>(json.encode(summary)) }
-  bytes.try_decode<Summary<Text>>(bytes.encode(summary)) else panic("it was refused")
+  expect have_same_answers(summary_of(["b:1 a:2 b:4 c:8"]), summary)
 }
 
 test "ties after reading back go by when places and links were met, and not by the listings" {
-  var summary = read_back(summary_of(["a:0 b:0 c:1 b:0"]))
+  var summary = each(Format.all).read_back(summary_of(["a:0 b:0 c:1 b:0"]))
   expect summary.places().map(place => place.key) == ["c", "a", "b"]
   expect links(summary) == ["b>c (1, 1, 1)", "a>b (1, 0, 0)", "c>b (1, 0, 0)"]
 
@@ -375,11 +374,13 @@ test "ties after reading back go by when places and links were met, and not by t
 
 test "a summary with no places reads back" {
   histories = each(0, 2)
-  expect answers(read_back(summary_of(List.filled(histories, "")))) == ((histories, 0, 0), [], [])
+  summary = each(Format.all).read_back(summary_of(List.filled(histories, "")))
+  expect totals(summary) == (histories, 0, 0)
+  expect places(summary).is_empty() and links(summary).is_empty()
 }
 
 test "costs whose running sum wouldn't fit read back, and still limit what can be added" {
-  var summary = read_back(summary_of(["a:{most} b:{most} c:-{most}"]))
+  var summary = each(Format.all).read_back(summary_of(["a:{most} b:{most} c:-{most}"]))
   expect totals(summary) == (1, most, most)
   expect places(summary) == [
     "a (1, 1, {most}, 0, 0, 0, 0, 0)",
@@ -389,21 +390,21 @@ test "costs whose running sum wouldn't fit read back, and still limit what can b
 
   expect links(summary) == ["a>b (1, 0, 0)", "b>c (1, 0, 0)"]
 
-  before = answers(summary)
+  before = copy summary
   expect add(edit summary, "a:1 d:-1") fails CostOverflow {}
-  expect answers(summary) == before
+  expect have_same_answers(before, summary)
 }
 
 test "a summary reads back even if all the cost that was lost wouldn't fit in an Int" {
   summary = summary_of(["a:-{most} a:{most}", "b:0 b:{most}"])
   expect totals(summary) == (2, most, -most)
-  expect answers(read_back(summary)) == answers(summary)
+  expect have_same_answers(summary, each(Format.all).read_back(summary))
 }
 
 test "a renamed place reads back under its new key, and the old key stays free" {
   var original = summary_of(["a b a c"])
   original.rename("b", "x")
-  var summary = read_back(original)
+  var summary = each(Format.all).read_back(original)
   expect summary.rename("x", "c") fails KeyInUse {}
 
   add(edit summary, "a b a x")

@@ -1,9 +1,8 @@
 // Compares a summary with a slow model, which keeps every history, and works each figure out from
 // all of them as the ticket words it. model.tests checks the single trails that it starts from.
-import bytes
 import detours { CostOverflow, Direction, KeyInUse, Summary }
-import json
 import random
+import ./comparing { Format }
 
 data Page { place: Int, cost: Int, is_essential: Bool = false }
 data History { pages: List<Page>, direction: Direction }
@@ -120,8 +119,6 @@ fn answers(summary: Summary<Int>) -> Answers {
   }
 }
 
-type Format = json | bytes
-
 // A summary, and the histories that it has accepted.
 data Tracked {
   summary: Summary<Int> = Summary(),
@@ -133,13 +130,7 @@ data Tracked {
 
 // Saving and reading back is nothing at all to the model, which keeps its histories.
 fn Tracked.restart(edit self) {
-  format = @saved_as else return
-  read_back = match format {
-    :json => json.try_decode<Summary<Int>>(json.encode(@summary))
-    :bytes => bytes.try_decode<Summary<Int>>(bytes.encode(@summary))
-  }
-
-  @summary = read_back else panic("what was saved was refused")
+  if @saved_as is some(format) { @summary = format.read_back(@summary) }
 }
 
 // Makes a change that stands for these histories, and checks that it's refused just when the model

@@ -1,10 +1,72 @@
-// Tries saving with many kinds of key, and reading what's been damaged. summary.tests and
-// summary_model.tests check how a summary behaves once it's read back.
+// Tries how a summary behaves once it's read back, reading what's been damaged, and saving many
+// kinds of key. summary_model.tests also saves and reads back between generated changes.
 import bytes { Bytes }
 import codec
-import detours { Link, Place, Summary }
+import detours { CostOverflow, KeyInUse, Link, Place, Summary }
 import json { Json }
 import ./comparing { Format, have_same_answers }
+import ./notation { add, links, most, places, summary_of, totals }
+
+test "ties after reading back go by when places and links were met, and not by the listings" {
+  var summary = each(Format.all).read_back(summary_of(["a:0 b:0 c:1 b:0"]))
+  expect summary.places().map(place => place.key) == ["c", "a", "b"]
+  expect links(summary) == ["b>c (1, 1, 1)", "a>b (1, 0, 0)", "c>b (1, 0, 0)"]
+
+  add(edit summary, "b:0 c:-1 b:0")
+  expect totals(summary) == (2, 0, 0)
+  expect places(summary)
+    == ["a (1, 1, 0, 0, 0, 0, 0, 0)", "b (4, 2, 0, 0, 0, 0, 2, 0)", "c (2, 2, 0, 0, 2, 2, 0, 0)"]
+
+  expect links(summary) == ["a>b (1, 0, 0)", "b>c (2, 2, 0)", "c>b (2, 0, 0)"]
+}
+
+test "a summary with no places reads back" {
+  histories = each(0, 2)
+  summary = each(Format.all).read_back(summary_of(List.filled(histories, "")))
+  expect totals(summary) == (histories, 0, 0)
+  expect places(summary).is_empty() and links(summary).is_empty()
+}
+
+test "costs whose running sum wouldn't fit read back, and still limit what can be added" {
+  var summary = each(Format.all).read_back(summary_of(["a:{most} b:{most} c:-{most}"]))
+  expect totals(summary) == (1, most, most)
+  expect places(summary) == [
+    "a (1, 1, {most}, 0, 0, 0, 0, 0)",
+    "b (1, 1, {most}, 0, 0, 0, 0, 0)",
+    "c (1, 1, -{most}, 0, 0, 0, 0, 0)",
+  ]
+
+  expect links(summary) == ["a>b (1, 0, 0)", "b>c (1, 0, 0)"]
+
+  before = copy summary
+  expect add(edit summary, "a:1 d:-1") fails CostOverflow {}
+  expect have_same_answers(before, summary)
+}
+
+test "a summary reads back even if all the cost that was lost wouldn't fit in an Int" {
+  summary = summary_of(["a:-{most} a:{most}", "b:0 b:{most}"])
+  expect totals(summary) == (2, most, -most)
+  expect have_same_answers(summary, each(Format.all).read_back(summary))
+}
+
+test "a renamed place reads back under its new key, and the old key stays free" {
+  var original = summary_of(["a b a c"])
+  original.rename("b", "x")
+  var summary = each(Format.all).read_back(original)
+  expect summary.rename("x", "c") fails KeyInUse {}
+
+  add(edit summary, "a b a x")
+  expect totals(summary) == (2, 8, 4)
+  expect places(summary) == [
+    "a (4, 2, 2, 2, 0, 0, 2, 4)",
+    "x (2, 2, 1, 1, 1, 1, 0, 0)",
+    "b (1, 1, 0, 1, 1, 1, 0, 0)",
+    "c (1, 1, 1, 0, 0, 0, 0, 0)",
+  ]
+
+  expect links(summary)
+    == ["a>x (2, 1, 2)", "a>b (1, 1, 2)", "x>a (1, 0, 0)", "a>c (1, 0, 0)", "b>a (1, 0, 0)"]
+}
 
 // What a saved summary holds. This one can be edited at will, and then written in either format.
 data Saved is Json, Bytes {
@@ -16,11 +78,7 @@ data Saved is Json, Bytes {
 }
 
 // Its places were met as h, b, i, r, and its links as h>b, b>i, i>b, b>r.
-fn last_week() -> Summary<Text> {
-  var summary = Summary<Text>()
-  summary.add([("h", 5), ("b", 10), ("i", 40), ("b", 3), ("r", 20)], view => view.0, view => view.1)
-  summary
-}
+fn last_week() -> Summary<Text> { summary_of(["h:5 b:10 i:40 b:3 r:20"]) }
 
 // Edits last week's saved summary, and reads that. A test that calls this is run for each format.
 fn read_edited(change: fn(edit Saved)) -> Summary<Text>? {
@@ -154,9 +212,9 @@ test "whatever one byte is changed to, a summary that's read has costs that add 
       var damaged = copy saved
       damaged[at] = u8(byte)
       summary = format.decode<Summary<Text>>(damaged) else continue
-      places = summary.places()
-      expect places.sum(place => place.direct_cost + place.erased_cost) == summary.total_cost
-      expect summary.direct_cost + places.sum(place => place.side_trip_cost) == summary.total_cost
+      listed = summary.places()
+      expect listed.sum(place => place.direct_cost + place.erased_cost) == summary.total_cost
+      expect summary.direct_cost + listed.sum(place => place.side_trip_cost) == summary.total_cost
       accepted += 1
     }
   }

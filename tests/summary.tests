@@ -1,59 +1,13 @@
-// Tries a summary as an importer would, on the cases of its tickets and on the edges of its rules.
-import detours { CostOverflow, Direction, KeyInUse, Link, Place, Summary }
-import ./comparing { Format, have_same_answers }
-
-// A history is written as words, such as "a b:10 c*". A word's first letter is its place, a number
-// after a colon is its cost, and a * marks it as essential.
-fn add(edit summary: Summary<Text>, history: Str, direction: Direction = :forward) {
-  summary.add(
-    history.words().list(),
-    key: word => word[..1],
-    cost: word => (word.cut(':').1 else "1").to_int() else panic("a cost has to be an Int"),
-    is_essential: word => word.has('*'),
-    direction: direction,
-  )
-}
-
-fn summary_of(histories: [Str], direction: Direction = :forward) -> Summary<Text> {
-  var summary = Summary<Text>()
-  for history in histories { add(edit summary, history, direction) }
-  summary
-}
-
-fn totals(summary: Summary<Text>) -> (Int, Int, Int) {
-  (summary.histories, summary.total_cost, summary.direct_cost)
-}
-
-fn place_line(place: Place<Text>) -> Text {
-  figures = (
-    place.visits,
-    place.histories,
-    place.direct_cost,
-    place.erased_cost,
-    place.dead_ends,
-    place.abandoned,
-    place.side_trips,
-    place.side_trip_cost,
-  )
-
-  "{place.key} {figures}"
-}
-
-fn places(summary: Summary<Text>) -> List<Text> { summary.places().map(place_line) }
-
-fn link_line(link: Link<Text>) -> Text {
-  "{link.from}>{link.to} {(link.followed, link.wrong_turns, link.wrong_turn_cost)}"
-}
-
-fn links(summary: Summary<Text>) -> List<Text> { summary.links().map(link_line) }
+// Tries adding, merging and renaming as an importer would, on worked examples and on the edges of
+// the rules. saving.tests does the same for saving.
+import detours { CostOverflow, KeyInUse, Summary }
+import ./comparing { have_same_answers }
+import ./notation { add, least, links, most, places, summary_of, totals }
 
 fn merged(take summary: Summary<Text>, other: Summary<Text>) -> Summary<Text> {
   summary.merge(other)
   summary
 }
-
-const least = Int.min_value()
-const most = Int.max_value()
 
 test "a summary starts empty, and an empty history only counts as a history" {
   summary = summary_of(List.filled(2, ""))
@@ -357,65 +311,4 @@ test "a key that was given up is free again, so two places can trade keys throug
   summary.rename("b", "a")
   summary.rename("t", "b")
   expect have_same_answers(summary_of(["b:1 a:2 b:4 c:8"]), summary)
-}
-
-test "ties after reading back go by when places and links were met, and not by the listings" {
-  var summary = each(Format.all).read_back(summary_of(["a:0 b:0 c:1 b:0"]))
-  expect summary.places().map(place => place.key) == ["c", "a", "b"]
-  expect links(summary) == ["b>c (1, 1, 1)", "a>b (1, 0, 0)", "c>b (1, 0, 0)"]
-
-  add(edit summary, "b:0 c:-1 b:0")
-  expect totals(summary) == (2, 0, 0)
-  expect places(summary)
-    == ["a (1, 1, 0, 0, 0, 0, 0, 0)", "b (4, 2, 0, 0, 0, 0, 2, 0)", "c (2, 2, 0, 0, 2, 2, 0, 0)"]
-
-  expect links(summary) == ["a>b (1, 0, 0)", "b>c (2, 2, 0)", "c>b (2, 0, 0)"]
-}
-
-test "a summary with no places reads back" {
-  histories = each(0, 2)
-  summary = each(Format.all).read_back(summary_of(List.filled(histories, "")))
-  expect totals(summary) == (histories, 0, 0)
-  expect places(summary).is_empty() and links(summary).is_empty()
-}
-
-test "costs whose running sum wouldn't fit read back, and still limit what can be added" {
-  var summary = each(Format.all).read_back(summary_of(["a:{most} b:{most} c:-{most}"]))
-  expect totals(summary) == (1, most, most)
-  expect places(summary) == [
-    "a (1, 1, {most}, 0, 0, 0, 0, 0)",
-    "b (1, 1, {most}, 0, 0, 0, 0, 0)",
-    "c (1, 1, -{most}, 0, 0, 0, 0, 0)",
-  ]
-
-  expect links(summary) == ["a>b (1, 0, 0)", "b>c (1, 0, 0)"]
-
-  before = copy summary
-  expect add(edit summary, "a:1 d:-1") fails CostOverflow {}
-  expect have_same_answers(before, summary)
-}
-
-test "a summary reads back even if all the cost that was lost wouldn't fit in an Int" {
-  summary = summary_of(["a:-{most} a:{most}", "b:0 b:{most}"])
-  expect totals(summary) == (2, most, -most)
-  expect have_same_answers(summary, each(Format.all).read_back(summary))
-}
-
-test "a renamed place reads back under its new key, and the old key stays free" {
-  var original = summary_of(["a b a c"])
-  original.rename("b", "x")
-  var summary = each(Format.all).read_back(original)
-  expect summary.rename("x", "c") fails KeyInUse {}
-
-  add(edit summary, "a b a x")
-  expect totals(summary) == (2, 8, 4)
-  expect places(summary) == [
-    "a (4, 2, 2, 2, 0, 0, 2, 4)",
-    "x (2, 2, 1, 1, 1, 1, 0, 0)",
-    "b (1, 1, 0, 1, 1, 1, 0, 0)",
-    "c (1, 1, 1, 0, 0, 0, 0, 0)",
-  ]
-
-  expect links(summary)
-    == ["a>x (2, 1, 2)", "a>b (1, 1, 2)", "x>a (1, 0, 0)", "a>c (1, 0, 0)", "b>a (1, 0, 0)"]
 }

@@ -123,7 +123,8 @@ fn answers(summary: Summary<Int>) -> Answers {
 data Tracked {
   summary: Summary<Int> = Summary(),
   histories: List<History> = [],
-  refusals: Int = 0,
+  overflows: Int = 0,  // The adds and merges that were refused.
+  refused_renames: Int = 0,
   renames: Int = 0,          // Those that changed a key.
   saved_as: Format? = none,  // If it's set, each change ends with saving and reading back.
 }
@@ -140,7 +141,7 @@ fn Tracked.check(edit self, more: [History], change: fn(edit Summary<Int>) fails
   var is_accepted = true
   change(edit @summary) catch _ { is_accepted = false }
   expect is_accepted == fits
-  if is_accepted { @histories.extend(more) } else { @refusals += 1 }
+  if is_accepted { @histories.extend(more) } else { @overflows += 1 }
   @restart()
   expect answers(@summary) == model(@histories)
 }
@@ -167,7 +168,7 @@ fn Tracked.rename(edit self, old_key: Int, new_key: Int) {
   met = @histories.flat_map(history => history.pages.map(page => page.place))
   if old_key != new_key and met.has(old_key) and met.has(new_key) {
     expect @summary.rename(old_key, new_key) fails KeyInUse {}
-    @refusals += 1
+    @refused_renames += 1
   } else {
     @summary.rename(old_key, new_key)
     if old_key != new_key and met.has(old_key) { @renames += 1 }
@@ -232,19 +233,28 @@ fn check_week(
 }
 
 test "histories among a few places, with many ties, agree with the model" (seed: u32) {
-  expect check_week(seed, places: 4, longest: 9, costs: [-1, 0, 0, 1, 2]).refusals == 0
+  expect check_week(seed, places: 4, longest: 9, costs: [-1, 0, 0, 1, 2]).overflows == 0
 }
 
 test "longer histories among more places agree with the model" (seed: u32) {
   // std sorts over 20 items another way.
-  expect check_week(seed, places: 24, longest: 16, costs: [0, 0, 1, 10, 100]).refusals == 0
+  expect check_week(seed, places: 24, longest: 16, costs: [0, 0, 1, 10, 100]).overflows == 0
 }
 
 test "with extreme costs, just what the model refuses is refused, and leaves no trace" {
   costs = [Int.min_value(), -Int.max_value(), -1, 0, 0, 0, 0, 1, Int.max_value(), Int.max_value()]
   weeks = List.filled_by(300, seed => check_week(u32(seed), places: 3, longest: 6, costs: costs))
-  expect weeks.sum(week => week.refusals) > 300
+  expect weeks.sum(week => week.overflows) > 300
   expect weeks.sum(week => week.histories.size) > 300
+}
+
+// A run that seldom renamed, or was seldom refused in either way, would show little.
+fn check_variety(weeks: [Tracked], costs: [Int]) {
+  expect weeks.sum(week => week.renames) > 100
+  expect weeks.sum(week => week.refused_renames) > 30
+
+  overflows = weeks.sum(week => week.overflows)
+  expect if costs.has(Int.max_value()) { overflows > 30 } else { overflows == 0 }
 }
 
 test "renames between adding and merging agree with the model" {
@@ -255,8 +265,7 @@ test "renames between adding and merging agree with the model" {
   )
 
   weeks = List.filled_by(100, seed => check_week(u32(seed), places, 6, costs, renames: 2))
-  expect weeks.sum(week => week.renames) > 100
-  expect weeks.sum(week => week.refusals) > 30
+  check_variety(weeks, costs)
 }
 
 test "a summary that's saved and read back after every change agrees with the model" {
@@ -269,8 +278,7 @@ test "a summary that's saved and read back after every change agrees with the mo
 
   weeks = List.filled_by(100, seed => check_week(u32(seed), places, 6, costs, 2, format))
   expect weeks.sum(week => week.histories.size) > 300
-  expect weeks.sum(week => week.renames) > 100
-  expect weeks.sum(week => week.refusals) > 30
+  check_variety(weeks, costs)
 }
 
 test "every history of up to five visits among three places agrees with the model" {

@@ -1,6 +1,7 @@
 // Runs long walks of the shapes that would overflow the stack or take quadratic time.
 import detours { Direction }
 import random
+import ./helpers/timing { timed }
 
 const size = 1_000_000
 const half = size / 2
@@ -12,36 +13,35 @@ const time_limit = 20s
 data Counts { direct: Int, side_trips: Int, dead_ends: Int, depth: Int }
 
 // A visit to a negative place is essential. With no counts, the trail mustn't repeat a place.
+fn check_trail(name: Str, walk: [Int], direction: Direction, expected: Counts?) {
+  trail = detours.erase_loops(
+    walk,
+    place => place,
+    is_essential: place => place < 0,
+    direction: direction,
+  )
+  direct = trail.direct()
+  side_trips = trail.side_trips()
+  found = Counts {
+    direct: direct.size,
+    side_trips: side_trips.size,
+    dead_ends: trail.dead_ends().size,
+    depth: trail.outline().map(line => line.depth).max() else 0,
+  }
+
+  if trail.restore() != walk { panic("{name}: the walk wasn't restored") }
+  if found != (expected else Counts { ..found, direct: Set.of(direct).size }) {
+    panic("{name}: wrong trail, with {found}")
+  }
+
+  if direct.size + side_trips.sum(trip => trip.own_cost) != walk.size {
+    panic("{name}: the costs don't add up")
+  }
+}
+
 fn check(name: Str, walk: [Int], expected: Counts?) {
   for direction in Direction.all {
-    started = Clock.monotonic()
-    trail = detours.erase_loops(
-      walk,
-      place => place,
-      is_essential: place => place < 0,
-      direction: direction,
-    )
-    elapsed = Clock.monotonic() - started
-    direct = trail.direct()
-    side_trips = trail.side_trips()
-    found = Counts {
-      direct: direct.size,
-      side_trips: side_trips.size,
-      dead_ends: trail.dead_ends().size,
-      depth: trail.outline().map(line => line.depth).max() else 0,
-    }
-
-    if trail.restore() != walk { panic("{name}: the walk wasn't restored") }
-    if found != (expected else Counts { ..found, direct: Set.of(direct).size }) {
-      panic("{name}: wrong trail, with {found}")
-    }
-
-    if direct.size + side_trips.sum(trip => trip.own_cost) != walk.size {
-      panic("{name}: the costs don't add up")
-    }
-
-    if Clock.monotonic() - started > time_limit { panic("{name}: it took over {time_limit}") }
-    Console.print("{name}, {direction}: {found.dead_ends} dead ends, in {elapsed}")
+    timed("{name}, {direction}", time_limit, () => check_trail(name, walk, direction, expected))
   }
 }
 

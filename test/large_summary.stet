@@ -2,6 +2,7 @@
 import detours { Direction, Summary }
 import random
 import unix { Process }
+import ./helpers/timing { timed }
 import /tests/comparing { Format, have_same_answers }
 
 const histories = 200_000
@@ -9,14 +10,6 @@ const places = 50_000
 
 // Each part takes a few seconds, so this only stops a method that isn't linear.
 const time_limit = 60s
-
-fn timed(name: Str, part: fn() fails detours.CostOverflow | detours.KeyInUse) {
-  started = Clock.monotonic()
-  part()
-  elapsed = Clock.monotonic() - started
-  if elapsed > time_limit { panic("{name}: it took over {time_limit}") }
-  Console.print("{name}: {elapsed}")
-}
 
 fn check_totals<K: Key + Copy + Owned>(summary: Summary<K>, visits: Int) {
   listed = summary.places()
@@ -82,7 +75,7 @@ fn check_saving() {
   }
 
   for format in Format.all {
-    timed("saving and reading {format}", () => {
+    timed("saving and reading {format}", time_limit, () => {
       if not have_same_answers(summary, format.read_back(summary)) {
         panic("what was read back gave different answers")
       }
@@ -120,11 +113,11 @@ fn check_deep_history(direction: Direction) {
 }
 
 fn main() {
-  timed("many histories of a few places", check_memory_is_flat)
-  timed("many histories of many places", check_many_histories)
+  timed("many histories of a few places", time_limit, check_memory_is_flat)
+  timed("many histories of many places", time_limit, check_many_histories)
   check_saving()
-  timed("renaming a place with a million links", check_rename)
+  timed("renaming a place with a million links", time_limit, check_rename)
   for direction in Direction.all {
-    timed("one deep history, {direction}", () => check_deep_history(direction))
+    timed("one deep history, {direction}", time_limit, () => check_deep_history(direction))
   }
 }

@@ -3,7 +3,7 @@ import tasks
 
 // A walk is written as words, such as "a b1 c b2". A word's first letter is its place, and a *
 // marks it as essential.
-fn erased(walk: Str, direction: Direction = :forward) -> Trail<Text> {
+fn trail_of(walk: Str, direction: Direction = :forward) -> Trail<Text> {
   words = walk.words().map(word => Text(word))
   erase_loops(words, word => word[0], is_essential: word => word.has('*'), direction: direction)
 }
@@ -22,89 +22,89 @@ fn drawn_steps(found: Trail<Text>, steps: [Step<Text>]) -> Text {
 
 test "a walk without loops is left alone" {
   walk = each("", "a", "a b c")
-  expect drawn(erased(walk, each(Direction.all))) == walk
+  expect drawn(trail_of(walk, each(Direction.all))) == walk
 }
 
 test "a loop is erased along with the visit that closed it" {
-  found = erased("a b1 c b2 d")
+  found = trail_of("a b1 c b2 d")
   expect drawn(found) == "a b1 [c b2] d"
   expect found.direct() == ["a", "b1", "d"]
   expect found.restore() == ["a", "b1", "c", "b2", "d"]
 }
 
 test "a side trip says when it left, when it came back and what it erased" {
-  :side_trip(trip) = erased("a b c b d e b").steps[3] else panic("a side trip was expected")
+  :side_trip(trip) = trail_of("a b c b d e b").steps[3] else panic("a side trip was expected")
   expect (trip.left_at, trip.back_at, trip.start, trip.end) == (3, 6, 4, 7)
 }
 
 // Side trips nest, and those from one place stand side by side.
-expect drawn(erased("a b c d c b e")) == "a b [c [d c] b] e"
-expect drawn(erased("a b c b d b e")) == "a b [c b] [d b] e"
+expect drawn(trail_of("a b c d c b e")) == "a b [c [d c] b] e"
+expect drawn(trail_of("a b c b d b e")) == "a b [c b] [d b] e"
 
 // A round trip leaves one visit, and a reload is a side trip that goes nowhere.
-expect drawn(erased("a b c a")) == "a [b c a]"
-expect drawn(erased("a a a b")) == "a [a] [a] b"
+expect drawn(trail_of("a b c a")) == "a [b c a]"
+expect drawn(trail_of("a a a b")) == "a [a] [a] b"
 
 // A place that was erased is new when it's next visited.
-expect drawn(erased("a b a c b d")) == "a [b a] c b d"
+expect drawn(trail_of("a b a c b d")) == "a [b a] c b d"
 
 // Working backward keeps the last visit to a place, and can find a different trail.
-expect drawn(erased("a b1 c b2 d", :backward)) == "a [b1 c] b2 d"
-expect drawn(erased("a b c d c b e", :backward)) == "a [b [c d] c] b e"
-expect drawn(erased("a b a c b d", :backward)) == "a [b a c] b d"
+expect drawn(trail_of("a b1 c b2 d", :backward)) == "a [b1 c] b2 d"
+expect drawn(trail_of("a b c d c b e", :backward)) == "a [b [c d] c] b e"
+expect drawn(trail_of("a b a c b d", :backward)) == "a [b a c] b d"
 
 test "a loop around an essential visit is kept" {
-  expect drawn(erased("a b c* b d", each(Direction.all))) == "a b c* b d"
+  expect drawn(trail_of("a b c* b d", each(Direction.all))) == "a b c* b d"
 }
 
 // The loops on either side of an essential visit are still erased.
-expect drawn(erased("a b x b c* y c b z b")) == "a b [x b] c* [y c] b [z b]"
+expect drawn(trail_of("a b x b c* y c b z b")) == "a b [x b] c* [y c] b [z b]"
 
 test "an essential visit takes the place of the others that its loops link" {
   direction = each(Direction.all)
-  expect drawn(erased("a b c b* d", direction)) == "a [b c] b* d"
-  expect drawn(erased("a b* c b d", direction)) == "a b* [c b] d"
-  expect drawn(erased("b c b d b* e b", direction)) == "[b c] [b d] b* [e b]"
+  expect drawn(trail_of("a b c b* d", direction)) == "a [b c] b* d"
+  expect drawn(trail_of("a b* c b d", direction)) == "a b* [c b] d"
+  expect drawn(trail_of("b c b d b* e b", direction)) == "[b c] [b d] b* [e b]"
 }
 
 test "two essential visits to a place both stay, and what's between them is erased" {
   direction = each(Direction.all)
-  expect drawn(erased("a b* c b* d", direction)) == "a b* [c] b* d"
-  expect drawn(erased("b* b*", direction)) == "b* b*"
-  expect drawn(erased("b* b b*", direction)) == "b* [b] b*"
+  expect drawn(trail_of("a b* c b* d", direction)) == "a b* [c] b* d"
+  expect drawn(trail_of("b* b*", direction)) == "b* b*"
+  expect drawn(trail_of("b* b b*", direction)) == "b* [b] b*"
 }
 
 // Between two essential visits, the direction decides which side trip pays for a third.
-expect drawn(erased("b* c b d b*")) == "b* [c] [b d] b*"
-expect drawn(erased("b* c b d b*", :backward)) == "b* [c b] [d] b*"
+expect drawn(trail_of("b* c b d b*")) == "b* [c] [b d] b*"
+expect drawn(trail_of("b* c b d b*", :backward)) == "b* [c b] [d] b*"
 
 test "a dead end is where the visitor turned back" {
   direction = each(Direction.all)
-  expect erased("a b c d c b e", direction).dead_ends() == ["d"]
-  expect erased("a b c d e d c b a", direction).dead_ends() == ["e"]
-  expect erased("a b c d b e", direction).dead_ends() == ["d"]
-  expect erased("a b c d c e b", direction).dead_ends() == ["d", "e"]
-  expect erased("a b c b d b*", direction).dead_ends() == ["c", "d"]
+  expect trail_of("a b c d c b e", direction).dead_ends() == ["d"]
+  expect trail_of("a b c d e d c b a", direction).dead_ends() == ["e"]
+  expect trail_of("a b c d b e", direction).dead_ends() == ["d"]
+  expect trail_of("a b c d c e b", direction).dead_ends() == ["d", "e"]
+  expect trail_of("a b c b d b*", direction).dead_ends() == ["c", "d"]
 }
 
 test "reloading a page neither makes a dead end nor hides one" {
   direction = each(Direction.all)
-  expect erased("a b b c", direction).dead_ends().is_empty()
-  expect erased("a b c c c b", direction).dead_ends() == ["c"]
-  expect erased("a b c b b a", direction).dead_ends() == ["c"]
+  expect trail_of("a b b c", direction).dead_ends().is_empty()
+  expect trail_of("a b c c c b", direction).dead_ends() == ["c"]
+  expect trail_of("a b c b b a", direction).dead_ends() == ["c"]
 }
 
 // A dead end's place may be on the direct trail too.
-expect erased("a b1 a b2").dead_ends() == ["b1"]
+expect trail_of("a b1 a b2").dead_ends() == ["b1"]
 
 // An essential visit isn't a dead end, even if the visitor turned back there.
-expect erased("a b* a").dead_ends().is_empty()
+expect trail_of("a b* a").dead_ends().is_empty()
 
 // A loop that's kept for an essential visit has no dead end.
-expect erased("a b c* d b").dead_ends().is_empty()
+expect trail_of("a b c* d b").dead_ends().is_empty()
 
 test "the outline has each side trip just before its steps" {
-  found = erased("a b c b a d")
+  found = trail_of("a b c b a d")
   lines = found.outline().map(line => match line.step {
     :visit(visit) => "{line.depth}:{visit.item}"
     :side_trip(_) => "{line.depth}:trip"
@@ -114,30 +114,30 @@ test "the outline has each side trip just before its steps" {
 }
 
 test "a line's depth counts every side trip around it" {
-  depths = erased("a b c d e d c b a").outline().map(line => line.depth)
+  depths = trail_of("a b c d e d c b a").outline().map(line => line.depth)
   expect depths == [0, 0, 1, 1, 2, 2, 3, 3, 4, 4, 3, 2, 1]
 }
 
 test "side trips are listed in the order they began, whatever their size or depth" {
-  found = erased("a b a c d e d f c a g a", each(Direction.all))
+  found = trail_of("a b a c d e d f c a g a", each(Direction.all))
   expect found.side_trips().map(trip => trip.left_at) == [0, 2, 3, 4, 9]
   expect found.detours().map(trip => trip.left_at) == [0, 2, 9]
 }
 
 test "of two side trips whose erased visits start together, the outer one is first" {
-  found = erased("a* b c b a*", :backward)
+  found = trail_of("a* b c b a*", :backward)
   expect drawn(found) == "a* [[b c] b] a*"
   expect found.side_trips().map(trip => (trip.start, trip.end)) == [(1, 4), (1, 3)]
 }
 
 test "a side trip equals itself in another trail, whatever was erased before it" {
-  expect erased("a b a c d c").detours()[1] == erased("a b* a c d c").detours()[0]
+  expect trail_of("a b a c d c").detours()[1] == trail_of("a b* a c d c").detours()[0]
 }
 
 test "steps_in refuses a side trip that only another trail has" {
   // Both came back at the second b, but one erased "c b" and the other "b c".
-  trip = erased("a b c b d").detours()[0]
-  other = erased("a b c b d", :backward)
+  trip = trail_of("a b c b d").detours()[0]
+  other = trail_of("a b c b d", :backward)
   sim.allow_panics(1)
   expect tasks.isolated(() => other.steps_in(trip).size) fails tasks.StopReport { .. }
 }
@@ -175,7 +175,7 @@ test "working backward, a side trip pays for the visit that set out" {
 }
 
 test "without costs, each visit counts as one" {
-  found = erased("a b c b d")
+  found = trail_of("a b c b d")
   expect (found.direct_cost, found.detours()[0].cost, found.total_cost) == (3, 2, 5)
 }
 

@@ -1,5 +1,5 @@
 // Compares a summary with a slow model, which keeps every history, and works each figure out from
-// all of them as the ticket words it. model.tests checks the single trails that it starts from.
+// all of them as README.md defines it. model.tests checks the single trails that it starts from.
 import detours { CostOverflow, Direction, KeyInUse, Summary }
 import random
 import ./comparing { Format }
@@ -11,10 +11,10 @@ data History { pages: List<Page>, direction: Direction }
 data Row { keys: List<Int>, figures: List<i128> }
 data Answers { totals: List<i128>, places: List<Row>, links: List<Row> }
 
-// A history's trail, whose items are positions in the history.
-data Erased { pages: List<Page>, trail: detours.Trail<Int> }
+// A history with its trail, whose items are positions in the history.
+data Walked { pages: List<Page>, trail: detours.Trail<Int> }
 
-fn erased(history: History) -> Erased {
+fn with_trail(history: History) -> Walked {
   pages = history.pages
   trail = detours.erase_loops(
     List.filled_by(pages.size, i => i),
@@ -24,12 +24,12 @@ fn erased(history: History) -> Erased {
     history.direction,
   )
 
-  Erased { pages, trail }
+  Walked { pages, trail }
 }
 
-fn Erased.cost_of(self, positions: [Int]) -> i128 { positions.sum(i => i128(@pages[i].cost)) }
+fn Walked.cost_of(self, positions: [Int]) -> i128 { positions.sum(i => i128(@pages[i].cost)) }
 
-fn Erased.place_figures(self, place: Int) -> List<i128> {
+fn Walked.place_figures(self, place: Int) -> List<i128> {
   visits = List.filled_by(@pages.size, i => i).filter(i => @pages[i].place == place)
   direct = @trail.direct().filter(i => visits.has(i))
   dead_ends = @trail.dead_ends().filter(i => visits.has(i))
@@ -47,11 +47,11 @@ fn Erased.place_figures(self, place: Int) -> List<i128> {
 }
 
 // The move from each visit to the next, even if that's a reload.
-fn Erased.moves(self) -> List<(Int, Int)> {
+fn Walked.moves(self) -> List<(Int, Int)> {
   List.filled_by(max(@pages.size - 1, 0), i => (@pages[i].place, @pages[i + 1].place))
 }
 
-fn Erased.link_figures(self, link: (Int, Int)) -> List<i128> {
+fn Walked.link_figures(self, link: (Int, Int)) -> List<i128> {
   moves = @moves()
   turns = @trail.side_trips().filter(trip => moves[trip.left_at] == link)
   [moves.count(move => move == link), turns.size, turns.sum(trip => i128(trip.cost))]
@@ -73,7 +73,7 @@ fn highest_first(take rows: List<Row>, column: Size) -> List<Row> {
 
 // Returns none if a history fails alone, or a figure doesn't fit.
 fn model(histories: [History]) -> Answers? {
-  all = histories.map(erased) catch _ { return none }
+  all = histories.map(with_trail) catch _ { return none }
   var places = List<Int>(), links = List<(Int, Int)>()
   for one in all {
     for page in one.pages { places.push_unique(page.place) }

@@ -103,6 +103,23 @@ expect trail_of("a b* a").dead_ends().is_empty()
 // A loop that's kept for an essential visit has no dead end.
 expect trail_of("a b c* d b").dead_ends().is_empty()
 
+test "where two loops cross inside a third, the directions find different dead ends" {
+  (direction, drawing, dead_ends) = each<(Direction, Text, List<Text>)>(
+    (:forward, "a [b [c d b] c a] e", ["d at 3", "c at 5"]),
+    (:backward, "[a b [c d b] c] a e", ["b at 4"]),
+  )
+
+  found = trail_of("a b c d b c a e", direction)
+  marked = found.outline().filter_map(line => match line.step {
+    :visit(visit) if visit.is_dead_end => "{visit.item} at {visit.position}"
+    else => none
+  })
+
+  expect drawn(found) == drawing
+  expect marked == dead_ends
+  expect found.side_trips().map(trip => (trip.cost, trip.own_cost)) == [(6, 3), (3, 3)]
+}
+
 test "the outline has each side trip just before its steps" {
   found = trail_of("a b c b a d")
   lines = found.outline().map(line => match line.step {

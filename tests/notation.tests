@@ -22,11 +22,11 @@ pub fn summary_of(histories: [Str], direction: Direction = :forward) -> Summary<
   summary
 }
 
-pub fn totals(summary: Summary<Text>) -> (Int, Int, Int) {
+pub fn totals<K: Key + Copy + Owned>(summary: Summary<K>) -> (Int, Int, Int) {
   (summary.histories, summary.total_cost, summary.direct_cost)
 }
 
-fn place_line(place: Place<Text>) -> Text {
+fn place_line<K: Shown>(place: Place<K>) -> Text {
   figures = (
     place.visits,
     place.histories,
@@ -41,10 +41,14 @@ fn place_line(place: Place<Text>) -> Text {
   "{place.key} {figures}"
 }
 
-pub fn places(summary: Summary<Text>) -> List<Text> { summary.places().map(place_line) }
+pub fn places<K: Key + Copy + Owned + Shown>(summary: Summary<K>) -> List<Text> {
+  summary.places().map(place_line)
+}
 
-fn link_line(link: Link<Text>) -> Text {
+fn link_line<K: Shown>(link: Link<K>) -> Text {
   "{link.from}>{link.to} {(link.followed, link.wrong_turns, link.wrong_turn_cost)}"
 }
 
-pub fn links(summary: Summary<Text>) -> List<Text> { summary.links().map(link_line) }
+pub fn links<K: Key + Copy + Owned + Shown>(summary: Summary<K>) -> List<Text> {
+  summary.links().map(link_line)
+}

@@ -2,7 +2,7 @@
 // kinds of key. summary_model.tests also saves and reads back between generated changes.
 import bytes { Bytes }
 import codec
-import detours { CostOverflow, KeyInUse, Link, Place, Summary }
+import detours { CostOverflow, Direction, KeyInUse, Link, Place, Summary }
 import json { Json }
 import ./comparing { Format, have_same_answers }
 import ./notation { add, links, most, places, summary_of, totals }
@@ -66,6 +66,37 @@ test "a renamed place reads back under its new key, and the old key stays free" 
 
   expect links(summary)
     == ["a>x (2, 1, 2)", "a>b (1, 1, 2)", "x>a (1, 0, 0)", "a>c (1, 0, 0)", "b>a (1, 0, 0)"]
+}
+
+test "a summary that has been through both formats saves exactly as the original does" {
+  var original = Summary<Text>()
+  for direction in Direction.all { add(edit original, "a:1 b:2 a:4 c:8 b:16 d:32", direction) }
+  summary = Format.bytes.read_back(Format.json.read_back(original))
+  for format in Format.all { expect format.encode(summary) == format.encode(original) }
+}
+
+data Days is Json, Bytes { summaries: List<Summary<Text>> }
+
+test "a list of summaries in a record reads back, and can then be merged" {
+  days = Days { summaries: [summary_of(["a b a"]), Summary(), summary_of(["b a b"])] }
+  var week = Summary<Text>()
+  for day in each(Format.all).read_back(days).summaries { week.merge(day) }
+  expect totals(week) == (2, 6, 2)
+  expect places(week) == ["a (3, 2, 1, 2, 1, 1, 1, 2)", "b (3, 2, 1, 2, 1, 1, 1, 2)"]
+  expect links(week) == ["a>b (2, 1, 2)", "b>a (2, 1, 2)"]
+}
+
+test "the highest count of histories is read, and leaves no room for another" {
+  var summary = json.decode<Summary<Text>>(
+    `{"histories":9223372036854775807,"total_cost":0,"direct_cost":0,"places":[],"links":[]}`
+  )
+
+  before = copy summary
+  expect add(edit summary, "") fails CostOverflow {}
+  expect have_same_answers(before, summary)
+
+  summary.merge(Summary())
+  expect totals(summary) == (most, 0, 0)
 }
 
 // What a saved summary holds. This one can be edited at will, and then written in either format.
@@ -245,6 +276,24 @@ test "keys that are optionals, lists or nothing at all read back as they were" {
   check_keys<Int?>([none, 0, 1])
   check_keys<List<Text>>([[], [""], ["a", "b"], ["a,b"]])
   check_keys([()])
+}
+
+type Page = home | article(Int)
+Page is Json, Bytes
+
+test "keys that are a variant of the caller's own read back" {
+  var original = Summary<Page>()
+  original.add([Page.home, :article(1), :home, :article(2)], page => page)
+  summary = each(Format.all).read_back(original)
+  expect totals(summary) == (1, 4, 2)
+  expect places(summary) == [
+    "home (2, 1, 1, 1, 0, 0, 1, 2)",
+    "article(1) (1, 1, 0, 1, 1, 1, 0, 0)",
+    "article(2) (1, 1, 1, 0, 0, 0, 0, 0)",
+  ]
+
+  expect links(summary)
+    == ["home>article(1) (1, 1, 2)", "article(1)>home (1, 0, 0)", "home>article(2) (1, 0, 0)"]
 }
 
 data Address { site: Text, page: Int }

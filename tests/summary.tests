@@ -1,6 +1,6 @@
 // Tries adding, merging and renaming as an importer would, on worked examples and on the edges of
 // the rules. saving.tests does the same for saving.
-import detours { CostOverflow, KeyInUse, Summary }
+import detours { CostOverflow, Direction, KeyInUse, Summary }
 import ./comparing { have_same_answers }
 import ./notation { add, least, links, most, places, summary_of, totals }
 
@@ -66,6 +66,35 @@ test "a history can be erased backward" {
     "b>c (1, 1, 30)", "c>d (1, 1, 12)", "a>b (1, 0, 0)", "d>c (1, 0, 0)", "c>b (1, 0, 0)",
     "b>e (1, 0, 0)",
   ]
+}
+
+test "working backward, the very first visit can be erased" {
+  summary = summary_of(["a:1 b:2 c:4 b:8 a:16 d:32"], :backward)
+  expect totals(summary) == (1, 63, 48)
+  expect places(summary) == [
+    "b (2, 1, 0, 10, 0, 0, 1, 6)",
+    "c (1, 1, 0, 4, 1, 1, 0, 0)",
+    "a (2, 1, 16, 1, 0, 0, 1, 9)",
+    "d (1, 1, 32, 0, 0, 0, 0, 0)",
+  ]
+
+  expect links(summary)
+    == ["a>b (1, 1, 15)", "b>c (1, 1, 6)", "c>b (1, 0, 0)", "b>a (1, 0, 0)", "a>d (1, 0, 0)"]
+}
+
+test "one summary can hold histories that were erased in both directions" {
+  var summary = Summary<Text>()
+  for direction in Direction.all { add(edit summary, "a:1 b:2 a:4 c:8 b:16 d:32", direction) }
+  expect totals(summary) == (2, 126, 106)
+  expect places(summary) == [
+    "a (4, 2, 2, 8, 0, 0, 1, 6)",
+    "c (2, 2, 8, 8, 1, 1, 0, 0)",
+    "b (4, 2, 32, 4, 1, 0, 1, 14)",
+    "d (2, 2, 64, 0, 0, 0, 0, 0)",
+  ]
+
+  expect links(summary)
+    == ["b>a (2, 1, 14)", "a>b (2, 1, 6)", "a>c (2, 0, 0)", "c>b (2, 0, 0)", "b>d (2, 0, 0)"]
 }
 
 test "a reload is a side trip, but neither a link nor a wrong turn" {

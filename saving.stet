@@ -1,4 +1,9 @@
 // How a summary is saved and read back, in any format that its keys have.
+//
+// An importer's `stet accept` records the code in this file, with every type and function that it
+// reaches. If one of those is edited, renamed or moved to another module, the importer has to
+// accept it again, and may not compile until then. Only their comments, their claims and which part
+// they're in are free to change. test/restart.sh tries a program that has such a record.
 part of summary
 
 // What's written in a summary's place. The places and links are in the order they were met, and not

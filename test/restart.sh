@@ -87,7 +87,10 @@ p>r (2, 0, 0)
 END
 
 stet needs src/main.stet --fix
-stet accept
+
+# This is what `stet accept` recorded for the program, with the first version that could save. Users
+# have such records too. If the release refuses this one, so will theirs (see saving.stet).
+cp -R "$package/test/accepted" saved
 stet release
 out/main save
 for format in json bytes; do

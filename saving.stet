@@ -61,30 +61,6 @@ pub Summary<K: Key + Copy + Owned> is StandIn {
   }
 }
 
-// Returns none if two rows have the same key, since the second would replace the first's figures.
-fn table_of<R, K: Key + Copy, V: Copy>(
-  rows: [R],
-  key: fn(R) -> K,
-  value: fn(R) -> V,
-) -> Map<K, V>? {
-  claim (result is not none) == are_distinct(rows.map(key))
-  claim if result is some(table) {
-    identical(table.keys(), rows.map(key)) and identical(table.values(), rows.map(value))
-  }
-
-  var table = Map<K, V>()
-  table.reserve(rows.size)
-  for done, row in rows {
-    invariant identical(table.keys(), rows[..done].map(key))
-    invariant identical(table.values(), rows[..done].map(value))
-
-    if table.has(key(row)) { return none }
-    table.put(key(row), value(row))
-  }
-
-  table
-}
-
 fn SavedSummary.has_no_negative_count(self) -> Bool {
   @histories >= 0
     and @places.all(

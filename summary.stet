@@ -1,5 +1,5 @@
 // Sums up many histories, by place and by link.
-part saving, summary_rules, proofs/summary
+part saving, tables, summary_rules, proofs/summary
 
 import bytes { Bytes }
 import json { Json }
@@ -8,7 +8,7 @@ import ./figures {
   LinkFigures, PlaceFigures, add_to, add_to_link, add_to_place, has_link_counts, has_place_counts,
   widen_link, widen_place,
 }
-import ./tally { Tally, are_between, map_values, tally_history }
+import ./tally { Tally, are_between, tally_history }
 import ./trail { CostOverflow }
 
 // What happened at one place, over all of a summary's histories.
@@ -141,27 +141,6 @@ fn Summary.include(edit self, more: Tally<K>) fails CostOverflow {
   proof costs_add(@by_place, old @by_place, more.places)
 }
 
-// A key that's already in the table keeps its position, and new ones go last.
-fn put_all<K: Key + Copy, V: Copy + Equal>(edit table: Map<K, V>, take entries: List<(K, V)>) {
-  spec all = old entries
-  spec keys = all.map(entry => entry.0)
-  proved require are_distinct(keys)
-
-  claim identical(table.keys(), joined((old table).keys(), keys))
-  claim every entry in all { table.get(entry.0) == entry.1 }
-  claim every key: K { keys.has(key) or table.get(key) == (old table).get(key) }
-
-  for done, (key, value) in take entries {
-    invariant identical(table.keys(), joined((old table).keys(), keys[..done]))
-    invariant every i in 0..done { table.get(keys[i]) == all[i].1 }
-    invariant every other: K {
-      keys[..done].has(other) or table.get(other) == (old table).get(other)
-    }
-
-    table.put(key, value)
-  }
-}
-
 // Gives a place a new key, in its links too. They keep their figures and their positions. Nothing
 // happens if old_key was never met. It fails if another place has new_key, and then the summary is
 // as it was.
@@ -189,19 +168,6 @@ pub fn Summary.rename(edit self, old_key: read K, new_key: read K) fails KeyInUs
 
 fn renamed<K: Key + Copy>(key: K, old_key: K, new_key: K) -> K {
   if key == old_key { new_key } else { key }
-}
-
-// This builds a new table, since removing a key and adding another would change the order.
-fn map_keys<K: Key + Copy, V: Copy>(table: Map<K, V>, change: fn(K) -> K) -> Map<K, V> {
-  proved require are_distinct(table.keys().map(change))
-
-  claim identical(result.keys(), table.keys().map(change))
-  claim identical(result.values(), table.values())
-
-  var changed = Map<K, V>()
-  changed.reserve(table.size)
-  for key, value in table { changed.put(change(key), value) }
-  changed
 }
 
 // Returns a place's figures, or none if no history visited it.

@@ -3,6 +3,7 @@ part proofs/tally
 
 import ./detours { Direction, erase_loops }
 import ./figures { LinkFigures, PlaceFigures, has_link_counts, has_place_counts }
+import ./summary { map_values }
 import ./trail { Line, SideTrip, Trail, Visit, count_visits, follow_on }
 
 // Figures that are ready to be added to a summary, with keys in the order they were met.
@@ -204,17 +205,4 @@ fn LinkLog.figures(self) -> LinkFigures<i128> {
     wrong_turns: @wrong_turn_costs.size,
     wrong_turn_cost: @wrong_turn_costs.sum(cost => i128(cost)),
   }
-}
-
-internal fn map_values<K: Key + Copy, V: Copy, W: Copy>(
-  table: Map<K, V>,
-  change: fn(V) -> W,
-) -> Map<K, W> {
-  claim identical(result.keys(), table.keys())
-  claim identical(result.values(), table.values().map(change))
-
-  var changed = Map<K, W>()
-  changed.reserve(table.size)
-  for key, value in table { changed[key] = change(value) }
-  changed
 }

@@ -4,7 +4,7 @@
 // negative, so a history's cost at one place may only fit in an Int once it's added to the rest.
 import ./trail { CostOverflow }
 
-// A place's figures, without its key. Place says what each one is.
+// A place's figures, without its key. Place (place_and_link.stet) says what each one is.
 internal data PlaceFigures<N> {
   visits: N,
   histories: N,
@@ -33,46 +33,53 @@ internal spec fn has_link_counts(link: LinkFigures<i128>) -> Bool {
 }
 
 internal fn widen_place(figures: PlaceFigures<Int>) -> PlaceFigures<i128> {
-  PlaceFigures {
-    visits: figures.visits,
-    histories: figures.histories,
-    direct_cost: figures.direct_cost,
-    erased_cost: figures.erased_cost,
-    dead_ends: figures.dead_ends,
-    abandoned: figures.abandoned,
-    side_trips: figures.side_trips,
-    side_trip_cost: figures.side_trip_cost,
-  }
+  combine_place(none, figures, widen)
 }
 
 internal fn widen_link(figures: LinkFigures<Int>) -> LinkFigures<i128> {
-  LinkFigures {
-    followed: figures.followed,
-    wrong_turns: figures.wrong_turns,
-    wrong_turn_cost: figures.wrong_turn_cost,
-  }
+  combine_link(none, figures, widen)
 }
 
 internal fn add_to_place(known: PlaceFigures<Int>?, more: PlaceFigures<i128>) -> PlaceFigures<Int> {
-  PlaceFigures {
-    visits: add_to(known?.visits, more.visits),
-    histories: add_to(known?.histories, more.histories),
-    direct_cost: add_to(known?.direct_cost, more.direct_cost),
-    erased_cost: add_to(known?.erased_cost, more.erased_cost),
-    dead_ends: add_to(known?.dead_ends, more.dead_ends),
-    abandoned: add_to(known?.abandoned, more.abandoned),
-    side_trips: add_to(known?.side_trips, more.side_trips),
-    side_trip_cost: add_to(known?.side_trip_cost, more.side_trip_cost),
-  }
+  combine_place(known, more, add_to)
 }
 
 internal fn add_to_link(known: LinkFigures<Int>?, more: LinkFigures<i128>) -> LinkFigures<Int> {
-  LinkFigures {
-    followed: add_to(known?.followed, more.followed),
-    wrong_turns: add_to(known?.wrong_turns, more.wrong_turns),
-    wrong_turn_cost: add_to(known?.wrong_turn_cost, more.wrong_turn_cost),
+  combine_link(known, more, add_to)
+}
+
+// Makes each figure from the two that have its name, by one rule for them all.
+fn combine_place<N, M, E>(
+  known: PlaceFigures<Int>?,
+  more: PlaceFigures<N>,
+  rule: fn(Int?, N) -> M fails E,
+) -> PlaceFigures<M> fails E {
+  PlaceFigures {
+    visits: rule(known?.visits, more.visits),
+    histories: rule(known?.histories, more.histories),
+    direct_cost: rule(known?.direct_cost, more.direct_cost),
+    erased_cost: rule(known?.erased_cost, more.erased_cost),
+    dead_ends: rule(known?.dead_ends, more.dead_ends),
+    abandoned: rule(known?.abandoned, more.abandoned),
+    side_trips: rule(known?.side_trips, more.side_trips),
+    side_trip_cost: rule(known?.side_trip_cost, more.side_trip_cost),
   }
 }
+
+fn combine_link<N, M, E>(
+  known: LinkFigures<Int>?,
+  more: LinkFigures<N>,
+  rule: fn(Int?, N) -> M fails E,
+) -> LinkFigures<M> fails E {
+  LinkFigures {
+    followed: rule(known?.followed, more.followed),
+    wrong_turns: rule(known?.wrong_turns, more.wrong_turns),
+    wrong_turn_cost: rule(known?.wrong_turn_cost, more.wrong_turn_cost),
+  }
+}
+
+// The rule that only copies. Widening has no earlier figure to add to.
+fn widen(_known: Int?, figure: Int) -> i128 { figure }
 
 // Returns a figure's new value, or fails if that doesn't fit. A figure that's new starts at 0.
 internal fn add_to(known: Int?, more: i128) -> Int {

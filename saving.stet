@@ -80,24 +80,3 @@ fn SavedSummary.costs_add_up(self) -> Bool {
     and @places.sum(place => i128(place.erased_cost)) == lost
     and @places.sum(place => i128(place.side_trip_cost)) == lost
 }
-
-fn figures_of_place<K>(place: Place<K>) -> PlaceFigures<Int> {
-  PlaceFigures {
-    visits: place.visits,
-    histories: place.histories,
-    direct_cost: place.direct_cost,
-    erased_cost: place.erased_cost,
-    dead_ends: place.dead_ends,
-    abandoned: place.abandoned,
-    side_trips: place.side_trips,
-    side_trip_cost: place.side_trip_cost,
-  }
-}
-
-fn figures_of_link<K>(link: Link<K>) -> LinkFigures<Int> {
-  LinkFigures {
-    followed: link.followed,
-    wrong_turns: link.wrong_turns,
-    wrong_turn_cost: link.wrong_turn_cost,
-  }
-}

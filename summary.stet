@@ -1,5 +1,5 @@
 // Sums up many histories, by place and by link.
-part saving, tables, summary_rules, proofs/summary
+part place_and_link, saving, tables, summary_rules, proofs/summary
 
 import bytes { Bytes }
 import json { Json }
@@ -10,24 +10,6 @@ import ./figures {
 }
 import ./tally { Tally, are_between, tally_history }
 import ./trail { CostOverflow }
-
-// What happened at one place, over all of a summary's histories.
-pub data Place<K> {
-  key: K,
-  visits: Int,
-  histories: Int,    // The histories that visited it.
-  direct_cost: Int,  // The cost of its visits on direct trails.
-  erased_cost: Int,  // The cost of its other visits.
-  dead_ends: Int,
-  abandoned: Int,       // The histories with a dead end here, whose direct trail doesn't come here.
-  side_trips: Int,      // Those that left from it, at any depth, counting reloads.
-  side_trip_cost: Int,  // Their own costs, without the side trips nested in them.
-}
-
-// A move from one place straight to a different one, over all of a summary's histories. Its wrong
-// turns are the side trips, at any depth, whose first move it was. Their cost counts the side trips
-// nested in them, so different links' costs overlap, and shouldn't be totalled.
-pub data Link<K> { from: K, to: K, followed: Int, wrong_turns: Int, wrong_turn_cost: Int }
 
 // A place can't be renamed to a key that another place has.
 pub data KeyInUse {}
@@ -221,28 +203,4 @@ pub fn Summary.links(self) -> List<Link<K>> {
   var links = @by_link.map(((from, to), figures) => link_of(from, to, figures))
   links.sort_with((a, b) => a.wrong_turn_cost > b.wrong_turn_cost)
   links
-}
-
-fn place_of<K: Copy>(key: K, figures: PlaceFigures<Int>) -> Place<K> {
-  Place {
-    key,
-    visits: figures.visits,
-    histories: figures.histories,
-    direct_cost: figures.direct_cost,
-    erased_cost: figures.erased_cost,
-    dead_ends: figures.dead_ends,
-    abandoned: figures.abandoned,
-    side_trips: figures.side_trips,
-    side_trip_cost: figures.side_trip_cost,
-  }
-}
-
-fn link_of<K: Copy>(from: K, to: K, figures: LinkFigures<Int>) -> Link<K> {
-  Link {
-    from,
-    to,
-    followed: figures.followed,
-    wrong_turns: figures.wrong_turns,
-    wrong_turn_cost: figures.wrong_turn_cost,
-  }
 }

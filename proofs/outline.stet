@@ -35,6 +35,17 @@ spec fn Trail.is_split_by(self, lines: [Line<T>], waiting: [Line<T>]) -> Bool {
       == lines.sum(line => line.step.trip_own_cost())
 }
 
+// The next four are for summaries, which add costs up from an outline's lines.
+
+// What a line costs if it's a visit on the direct trail, and if it's one that was erased.
+internal spec fn Line.direct_cost(self) -> Int {
+  if @depth == 0 { @step.visit_cost() } else { 0 }
+}
+
+internal spec fn Line.erased_cost(self) -> Int {
+  if @depth == 0 { 0 } else { @step.visit_cost() }
+}
+
 internal spec fn count_visits<T>(lines: [Line<T>]) -> Int {
   lines.count(line => line.step is :visit(_))
 }

@@ -29,20 +29,12 @@ pub fn Trail.outline(self) -> List<Line<T>> {
   // The invariants show that neither count cuts the outline short.
   for done in 0..@table.size {
     invariant waiting.all(entry => entry.depth <= lines.size and entry.step.rank() <= @table.size)
-    invariant @is_outlined_to(done, lines, waiting)
-    invariant @is_paid_by(lines, waiting)
-    invariant @is_split_by(lines, waiting)
-    invariant follow_on(lines) and count_visits(lines) == done
-    invariant are_in_order(lines) and have_true_depths(lines) and may_come_next(lines, waiting)
+    invariant @is_on_track(done, lines, waiting)
 
     // Go into each side trip that starts here, as far as the next visit.
     for entered in 0..@table.size + 1 {
       invariant waiting.all(entry => entry.depth <= lines.size and entry.step.rank() <= @table.size)
-      invariant @is_outlined_to(done, lines, waiting)
-      invariant @is_paid_by(lines, waiting)
-      invariant @is_split_by(lines, waiting)
-      invariant follow_on(lines) and count_visits(lines) == done
-      invariant are_in_order(lines) and have_true_depths(lines) and may_come_next(lines, waiting)
+      invariant @is_on_track(done, lines, waiting)
       invariant waiting.last() is some(top) and entered + top.step.rank() <= @table.size
 
       line = waiting.pop() else break

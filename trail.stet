@@ -51,12 +51,7 @@ pub fn Trail.direct<T: Copy>(self) -> List<T> {
 // total_cost.
 pub fn Trail.detours(self) -> List<SideTrip> {
   claim @direct_cost + result.sum(trip => trip.cost) == @total_cost
-  claim every trip in result { @has(trip) and trip.erases_a_loop(@places) }
-  claim every trip in result {
-    trip.start < trip.end <= @costs.size
-      and trip.cost == @costs[trip.start..trip.end].sum()
-      and trip.own_cost == own_cost_of(@steps_in(trip))
-  }
+  claim every trip in result { @bears_out(trip) }
 
   proof costs_split(@steps)
   @steps.filter_map(step => step.trip())
@@ -66,12 +61,7 @@ pub fn Trail.detours(self) -> List<SideTrip> {
 // add up to total_cost.
 pub fn Trail.side_trips(self) -> List<SideTrip> {
   claim @direct_cost + result.sum(trip => trip.own_cost) == @total_cost
-  claim every trip in result { @has(trip) and trip.erases_a_loop(@places) }
-  claim every trip in result {
-    trip.start < trip.end <= @costs.size
-      and trip.cost == @costs[trip.start..trip.end].sum()
-      and trip.own_cost == own_cost_of(@steps_in(trip))
-  }
+  claim every trip in result { @bears_out(trip) }
 
   // A later side trip is either after an earlier one or inside it, so no two cross.
   claim every j, later in result {
@@ -84,6 +74,15 @@ pub fn Trail.side_trips(self) -> List<SideTrip> {
   proof trips_keep_order(lines)
   proof own_costs_match(lines)
   lines.filter_map(line => line.step.trip())
+}
+
+// Whether the side trip is one of this trail's, is a real loop, and costs what its visits did.
+spec fn Trail.bears_out(self, trip: SideTrip) -> Bool {
+  @has(trip)
+    and trip.erases_a_loop(@places)
+    and trip.start < trip.end <= @costs.size
+    and trip.cost == @costs[trip.start..trip.end].sum()
+    and trip.own_cost == own_cost_of(@steps_in(trip))
 }
 
 // Whether the side trip equals one of this trail's, at any depth. It takes constant time.
@@ -127,9 +126,10 @@ pub fn Trail.restore<T: Copy>(self) -> List<T> {
   claim never panics
   claim terminates
 
+  // With filter_map, T would have to be Owned, and visits may be borrowed.
   var items = List<T>()
   for line in @outline() {
-    if line.step is :visit(visit) { items.push(visit.item) }
+    if line.step.item() is some(item) { items.push(item) }
   }
 
   items

@@ -9,6 +9,18 @@ spec fn trips_on<T>(lines: [Line<T>]) -> [SideTrip] {
   lines.filter_map(line => if line.step is :side_trip(trip) { trip } else { none })
 }
 
+// What both of outline's loops keep true, once done visits have been listed.
+spec fn Trail.is_on_track(self, done: Int, lines: [Line<T>], waiting: [Line<T>]) -> Bool {
+  @is_outlined_to(done, lines, waiting)
+    and @is_paid_by(lines, waiting)
+    and @is_split_by(lines, waiting)
+    and follow_on(lines)
+    and count_visits(lines) == done
+    and are_in_order(lines)
+    and have_true_depths(lines)
+    and may_come_next(lines, waiting)
+}
+
 // Whether the lines have the first done visits, and the waiting ones, from last to first, the rest.
 spec fn Trail.is_outlined_to(self, done: Int, lines: [Line<T>], waiting: [Line<T>]) -> Bool {
   0 <= done <= @original.size
@@ -125,11 +137,14 @@ proof fn covering_is_ordered<T>(steps: [Step<T>], start: Int, end: Int) {
   }
 }
 
-// Listing a line doesn't affect those that wait after it, and puts what's inside it one level down.
+// Listing a line keeps the outline's order and depths. It doesn't affect the lines that wait after
+// it, and puts what's inside it one level down.
 proof fn listing_keeps_order<T>(lines: [Line<T>], line: Line<T>, waiting: [Line<T>]) {
+  require are_in_order(lines), have_true_depths(lines), line.step.start() < line.step.end()
   require may_come_next(lines, waiting), may_come_next(lines, [line])
   require every entry in waiting { line.step.end() <= entry.step.start() }
 
+  claim are_in_order(lines + [line]) and have_true_depths(lines + [line])
   claim may_come_next(lines + [line], waiting)
   claim if line.step is :side_trip(trip) {
     every position in trip.start..trip.end {

@@ -57,7 +57,6 @@ internal fn build<T: Copy>(
     invariant identical(visits_in(settled), selected(visits, kept[..position]))
     invariant own_cost_of(settled) == selected(costs, kept[..position]).sum()
 
-    spec before = settled_steps(draft.steps, open)
     visit = Visit {
       item: visits[position],
       position,
@@ -77,8 +76,8 @@ internal fn build<T: Copy>(
 
     prove open.size == mark.depth
     prove every entry in open { entry.begins_in(draft.steps) }
-    prove identical(visits_in(settled_steps(draft.steps, open)), visits_in(before))
-    prove own_cost_of(settled_steps(draft.steps, open)) == own_cost_of(before)
+    prove identical(visits_in(settled_steps(draft.steps, open)), visits_in(settled))
+    prove own_cost_of(settled_steps(draft.steps, open)) == own_cost_of(settled)
     if mark.fate is :stays { draft.add(visit) }
     if mark.opens_loop {
       open.push(OpenLoop { left_at: position, first_step: draft.steps.size })
@@ -89,10 +88,10 @@ internal fn build<T: Copy>(
     spec now_settled = settled_steps(draft.steps, open)
     prove identical(
       visits_in(now_settled),
-      visits_in(before) + if kept[position] { [visits[position]] } else { [] },
+      visits_in(settled) + if kept[position] { [visits[position]] } else { [] },
     )
     prove own_cost_of(now_settled)
-      == own_cost_of(before) + if kept[position] { costs[position] } else { 0 }
+      == own_cost_of(settled) + if kept[position] { costs[position] } else { 0 }
   }
 
   proof costs_match(draft.steps, draft.table, walk, 0, visits.size)

@@ -19,8 +19,8 @@ internal data PlaceFigures<N> {
 // A link's figures, without its keys. Link says what each one is.
 internal data LinkFigures<N> { followed: N, wrong_turns: N, wrong_turn_cost: N }
 
-// Whether no count is negative. A cost may be.
-internal spec fn has_place_counts(place: PlaceFigures<i128>) -> Bool {
+// A cost may be negative, so these two leave the costs out.
+internal spec fn has_no_negative_place_count(place: PlaceFigures<i128>) -> Bool {
   place.visits >= 0
     and place.histories >= 0
     and place.dead_ends >= 0
@@ -28,7 +28,7 @@ internal spec fn has_place_counts(place: PlaceFigures<i128>) -> Bool {
     and place.side_trips >= 0
 }
 
-internal spec fn has_link_counts(link: LinkFigures<i128>) -> Bool {
+internal spec fn has_no_negative_link_count(link: LinkFigures<i128>) -> Bool {
   link.followed >= 0 and link.wrong_turns >= 0
 }
 

@@ -5,8 +5,8 @@ import bytes { Bytes }
 import json { Json }
 import ./detours { Direction, never_essential, unit_cost }
 import ./figures {
-  LinkFigures, PlaceFigures, add_to, add_to_link, add_to_place, has_link_counts, has_place_counts,
-  widen_link, widen_place,
+  LinkFigures, PlaceFigures, add_to, add_to_link, add_to_place, has_no_negative_link_count,
+  has_no_negative_place_count, widen_link, widen_place,
 }
 import ./tally { Tally, are_between, tally_history }
 import ./trail { CostOverflow }
@@ -37,8 +37,10 @@ pub type Summary<K: Key + Copy + Owned> {
 
   // A reader refuses what breaks these, so every summary has to keep them to be read back.
   claim @histories >= 0
-  claim every _, place in @by_place { has_place_counts(widen_place(place)) }
-  claim every keys, link in @by_link { keys.0 != keys.1 and has_link_counts(widen_link(link)) }
+  claim every _, place in @by_place { has_no_negative_place_count(widen_place(place)) }
+  claim every keys, link in @by_link {
+    keys.0 != keys.1 and has_no_negative_link_count(widen_link(link))
+  }
 
 // Returns a summary of no histories.
 pub fn Summary.new() -> Summary<K> { Summary {} }
@@ -81,8 +83,8 @@ pub fn Summary.merge(edit self, other: Summary<K>) fails CostOverflow {
 
 fn Summary.tally(self) -> Tally<K> {
   claim result.is_balanced()
-    and result.has_linked_places()
-    and result.has_counts()
+    and result.has_no_stray_link()
+    and result.has_no_negative_count()
     and @has_figures_of(result)
 
   Tally {
@@ -96,7 +98,7 @@ fn Summary.tally(self) -> Tally<K> {
 
 // This is the only way that a figure changes, so adding and merging follow the same rules.
 fn Summary.include(edit self, more: Tally<K>) fails CostOverflow {
-  proved require more.is_balanced() and more.has_linked_places() and more.has_counts()
+  proved require more.is_balanced() and more.has_no_stray_link() and more.has_no_negative_count()
 
   claim if fails { identical(self, old self) }
   claim if succeeds { @is_sum_of(old self, more) }

@@ -2,7 +2,9 @@
 part proofs/tally
 
 import ./detours { Direction, erase_loops }
-import ./figures { LinkFigures, PlaceFigures, has_link_counts, has_place_counts }
+import ./figures {
+  LinkFigures, PlaceFigures, has_no_negative_link_count, has_no_negative_place_count,
+}
 import ./summary { map_values }
 import ./trail { Line, SideTrip, Trail, Visit, count_visits, follow_on }
 
@@ -22,15 +24,15 @@ internal spec fn Tally.is_balanced(self) -> Bool {
     and @places.values().sum(place => place.side_trip_cost) == @total_cost - @direct_cost
 }
 
-internal spec fn Tally.has_linked_places<K: Key + Copy>(self) -> Bool {
+// Whether every link leads from one of the places to a different one of them.
+internal spec fn Tally.has_no_stray_link<K: Key + Copy>(self) -> Bool {
   are_between(@links.keys(), @places.keys()) and every keys, _ in @links { keys.0 != keys.1 }
 }
 
-// Whether no count is negative.
-internal spec fn Tally.has_counts(self) -> Bool {
+internal spec fn Tally.has_no_negative_count(self) -> Bool {
   @histories >= 0
-    and (every _, place in @places { has_place_counts(place) })
-    and every _, link in @links { has_link_counts(link) }
+    and (every _, place in @places { has_no_negative_place_count(place) })
+    and every _, link in @links { has_no_negative_link_count(link) }
 }
 
 // Whether both ends of every link are among the places.
@@ -48,6 +50,8 @@ data Outcome { cost: Int, is_direct: Bool, is_dead_end: Bool }
 data PlaceLog { visits: List<Outcome> = [], side_trip_costs: List<Int> = [] }
 
 // Where in a history one link was followed, and the whole cost of each side trip that it began.
+// The positions are only counted. A list's size can't overflow, whereas a counter would need a
+// guard that every importer's release had to prove.
 data LinkLog { positions: List<Size> = [], wrong_turn_costs: List<Int> = [] }
 
 // The side trips at every depth, by the position of the visit at which they left.
@@ -65,7 +69,9 @@ internal fn tally_history<T, K: Key + Copy + Owned>(
     result.is_balanced() and result.histories == 1 and result.total_cost == visits.sum(cost)
   }
 
-  claim if succeeds { result.has_linked_places() and result.has_counts() }
+  claim if succeeds {
+    result.has_no_stray_link() and result.has_no_negative_count()
+  }
 
   history = visits.map(visit => Described {
     key: key(visit),
@@ -85,7 +91,7 @@ internal fn tally_history<T, K: Key + Copy + Owned>(
 }
 
 fn tally_of<K: Key + Copy + Owned>(trail: Trail<Described<K>>) -> Tally<K> {
-  claim result.is_balanced() and result.has_linked_places() and result.has_counts()
+  claim result.is_balanced() and result.has_no_stray_link() and result.has_no_negative_count()
   claim result.histories == 1
     and result.total_cost == trail.total_cost
     and result.direct_cost == trail.direct_cost
@@ -183,7 +189,7 @@ fn log_links<K: Key + Copy + Owned>(
 
 fn PlaceLog.figures(self) -> PlaceFigures<i128> {
   claim result.direct_cost == @direct_cost() and result.erased_cost == @erased_cost()
-  claim result.side_trip_cost == @side_trip_costs.sum() and has_place_counts(result)
+  claim result.side_trip_cost == @side_trip_costs.sum() and has_no_negative_place_count(result)
 
   dead_ends = @visits.count(visit => visit.is_dead_end)
   is_abandoned = dead_ends > 0 and not @visits.any(visit => visit.is_direct)

@@ -33,7 +33,8 @@ pub type Trail<T> {
   claim @total_cost == @costs.sum() and @total_cost == cost_of(@steps)
   claim @direct_cost == selected(@costs, @kept).sum() and @direct_cost == own_cost_of(@steps)
 
-// One of the totals that a trail reports is outside Int's range.
+// A figure is outside Int's range. It may be one of the totals that a trail reports, or any cost or
+// count of a summary.
 pub data CostOverflow {}
 
 CostOverflow is Shown {

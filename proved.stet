@@ -9,14 +9,12 @@ pub data Page { place: Int, cost: Int, is_essential: Bool }
 
 // A generic function is proved for the closures that it's given. These let each visit have any
 // place and any cost, and be essential or not.
+fn page_place(page: Page) -> Int { page.place }
+fn page_cost(page: Page) -> Int { page.cost }
+fn page_is_essential(page: Page) -> Bool { page.is_essential }
+
 pub fn erase_any(walk: [Page], direction: Direction) -> Trail<Page> {
-  detours.erase_loops(
-    walk,
-    page => page.place,
-    page => page.cost,
-    page => page.is_essential,
-    direction,
-  )
+  detours.erase_loops(walk, page_place, page_cost, page_is_essential, direction)
 }
 
 // The proofs also have to hold where visits and keys are text, whose size has a limit.
@@ -27,18 +25,19 @@ pub fn erase_urls(urls: [Text], direction: Direction) -> Trail<Text> {
 // What the claims of erase_loops and side_trips come to, in terms of the caller's own list.
 pub fn side_trips_of(walk: [Page], direction: Direction) -> (Int, List<SideTrip>) {
   claim if succeeds {
-    every trip in result.1 { trip.erases_a_loop(walk.map(page => page.place)) }
+    every trip in result.1 { trip.erases_a_loop(walk.map(page_place)) }
   }
 
   claim if succeeds {
-    result.0 + result.1.sum(trip => trip.own_cost) == walk.sum(page => page.cost)
+    result.0 + result.1.sum(trip => trip.own_cost) == walk.sum(page_cost)
   }
 
   trail = erase_any(walk, direction)
   (trail.direct_cost, trail.side_trips())
 }
 
-// The way to read a trail that no claim above calls.
+// A generic method that nothing calls is only proved for Int. Every other reader of a trail is
+// reached from above, so this is here to prove for Page too that dead_ends ends and never panics.
 pub fn count_dead_ends(trail: Trail<Page>) -> Int { trail.dead_ends().size }
 
 // Nothing hidden tells two side trips apart, so those from different trails can be compared.
@@ -50,7 +49,7 @@ pub proof fn side_trips_are_what_they_say(a: SideTrip, b: SideTrip) {
 
 // A summary's rules are proved for the same two kinds of visit.
 pub fn add_any(edit totals: Summary<Int>, walk: [Page], direction: Direction) {
-  totals.add(walk, page => page.place, page => page.cost, page => page.is_essential, direction)
+  totals.add(walk, page_place, page_cost, page_is_essential, direction)
 }
 
 pub fn add_urls(edit totals: Summary<Text>, urls: [Text], direction: Direction) {
@@ -67,6 +66,9 @@ pub fn rename_url(edit totals: Summary<Text>, old_url: Text, new_url: Text) {
 
 // Nothing is lost by saving, so no later call can tell what's read back from the original. A format
 // writes and reads a summary as its stand-in, which the prover can't follow, so that's spelled out.
+//
+// It's said once for each type of key. A generic lemma would have to hold for every key, even one
+// that doesn't read back as it was saved, and no inputs would be generated for its tested claims.
 pub proof fn numbers_read_back(summary: Summary<Int>) {
   spec saved = summary.stand_in()
   claim json.try_decode<SavedSummary<Int>>(json.encode(saved)) == saved
@@ -104,9 +106,10 @@ pub fn merging_matches_adding(week: Summary<Int>, histories: [History]) -> Proof
 
     spec old_added = added
     spec old_day = day
-    added.add(history.walk, place_of, cost_of, is_essential, history.direction)
-    day.add(history.walk, place_of, cost_of, is_essential, history.direction)
-    spec more = tally_history(history.walk, place_of, cost_of, is_essential, history.direction)
+    added.add(history.walk, page_place, page_cost, page_is_essential, history.direction)
+    day.add(history.walk, page_place, page_cost, page_is_essential, history.direction)
+    spec more =
+      tally_history(history.walk, page_place, page_cost, page_is_essential, history.direction)
     proof adding_keeps_merge(week, old_day, old_added, more, day, added)
   }
 
@@ -115,7 +118,3 @@ pub fn merging_matches_adding(week: Summary<Int>, histories: [History]) -> Proof
   proof merges_are_identical(merged, added, week, day)
   proof_only(identical(merged, added))
 }
-
-fn place_of(page: Page) -> Int { page.place }
-fn cost_of(page: Page) -> Int { page.cost }
-fn is_essential(page: Page) -> Bool { page.is_essential }

@@ -1,7 +1,20 @@
 # detours
-A Stet package that erases the loops from a list of visited places. It leaves a direct trail, and a nested account of every side trip, with its dead ends and its cost. A summary adds up many such lists, by place and by link, and can be saved for a later run.
+This Stet package shows where visitors lose their way. You give it the places that someone visited, such as the pages of a help site, and it erases the loops. What's left is the *direct trail*, which is the way they could have gone. Each erased loop is kept as a *side trip*, with its dead ends and its cost.
 
-Add it to your project with `stet add PATH/TO/THIS/FOLDER local/detours`.
+A *summary* adds up many visitors' lists, or *histories*, to show which places and links cost them the most. It can be saved for a later run.
+
+It's proved that no visit or cost is lost. The last section says what else is proved, and what's only tested.
+
+## Getting started
+Make a program, and add this package to it.
+
+```sh
+stet new trails tool empty
+cd trails
+stet add PATH/TO/THIS/FOLDER local/detours
+```
+
+Put this in src/main.stet, and run it with `stet run`. Each later example is a whole program too, and its comments show what it prints.
 
 ```stet
 import local/detours
@@ -34,11 +47,11 @@ demo/main.stet is a longer program, which prints the nested side trips as an out
 |-|-|-|
 | `visits` | The visits in order, of any type that can be copied | |
 | `key` | Which place a visit is to | |
-| `cost` | What a visit cost, as an Int in a unit such as milliseconds or cents | 1 for each |
+| `cost` | What a visit cost, as an Int in a unit such as milliseconds or cents. It may be negative | 1 for each |
 | `is_essential` | Whether a visit has to stay on the direct trail | None does |
 | `direction` | `:forward` erases each loop as it closes, and `:backward` works from the end | `:forward` |
 
-It takes time and memory in proportion to the list, about a tenth of a second for a million visits with Int keys. It fails only with `CostOverflow`, when a total that it would report doesn't fit in an Int.
+`erase_loops` takes time and memory in proportion to the list, which comes to about a tenth of a second for a million visits with Int keys. It fails only with `CostOverflow`, when a total that it would report doesn't fit in an Int.
 
 Here each letter is a place, `*` marks an essential visit, and side trips are in brackets.
 
@@ -163,6 +176,14 @@ fn main() {
 }
 ```
 
+A new program may not touch any file, so allow report.json before you run this one. The first command adds `may edit report.json` to your package.stet. The second records the saved format, which a release requires, in a folder that you should commit.
+
+```sh
+stet needs src/main.stet --fix
+stet accept
+stet run
+```
+
 | A summary alone | To save it | To read it back | If that's refused |
 |-|-|-|-|
 | As JSON | `json.encode(summary)` | `json.decode<detours.Summary<Text>>(saved)` | It fails with a `json.Error` |
@@ -203,55 +224,49 @@ fn main() {
 }
 ```
 
-The place and its links keep their figures and their positions in the listings, the totals stay as they were, and the old key gives nothing. Renaming a key that was never met, or a place to its own key, changes nothing and isn't an error.
+The place and its links keep their figures and their positions in the listings, the totals stay as they were, and the old key gives nothing. Renaming a key that was never met, or a place to its own key, changes nothing and isn't an error, even if the new key is in use.
 
 **A rename can't join two places.** It fails with `KeyInUse` if another place has the new key, and the summary is then as it was. Nor is it remembered, so a later history or merge that uses the old key starts a new place. While visitors may still use both addresses, have `key` return the new one for both.
 
 A rename takes time in proportion to the summary's places and links, and about as much memory again while it runs. For 50,000 places and two million links, that's a quarter of a second with Int keys, and under a second with short Text keys.
 
-## What's proved
-These hold in both directions, for any places, costs and essential visits:
-- Putting the side trips back gives the original list exactly.
-- The direct trail is some of the visits, in order. It starts and ends at the original places, and only goes from one place to another if the visitor did.
-- Every essential visit is on the direct trail.
-- If the direct trail has two visits to a place, then an essential visit lies between them, or both are essential.
-- Every side trip, at any depth, is a loop: `back_at` is the next visit to the place that it left at `left_at`. It erases every visit between those two, and none outside them.
-- `total_cost` is the cost of all the visits, and `direct_cost` that of the direct trail. A side trip's `cost` is that of the visits in its range, and its `own_cost` that of the visits among its own steps.
-- `direct_cost` and the detours' costs add up to `total_cost`. So do `direct_cost` and the own costs at every depth.
-- `side_trips()` and `outline()` are in order: each entry is inside or after every entry before it. The outline has each visit once, and a line's `depth` counts the side trips around it.
-- `steps_in` accepts every side trip that its trail gives you. The steps that it returns cover just that side trip's range, and the visits among them add up to its `own_cost`.
-- `erase_loops` doesn't fail if no cost is negative and their total fits in an Int.
-- Every call ends, and no history makes the package panic or run out of stack.
+## What's proved, and what's only tested
+*Proved* means that Stet's prover has shown a rule to hold for every history, and *tested* means that it held on the ones that were tried.
 
-And of a summary:
-- Each history that's added counts once, and adds the cost of all its visits to `total_cost`.
-- The places' direct and erased costs add up to `total_cost`, and their direct costs alone to `direct_cost`. `direct_cost` and the places' side trips' own costs add up to `total_cost` too.
-- A refused history, merge or rename leaves the summary exactly as it was.
-- A merge adds up each figure of the two summaries, and is refused just when one of those sums doesn't fit. `add` does the same with one history's figures, but working those out is only tested.
-- Merging a day into a week gives the same summary as adding the day's histories to the week one by one, ties included. If none of those would be refused, nor is the merge.
-- `places()` and `links()` list each place and link once, with the figures that looking it up gives, and the highest cost first. Ties keep the order in which the summary took them in.
-- After a rename, the new key gives the figures that the old key gave, for the place and for each link to or from it, and the old key gives nothing. The other keys, all the figures and totals, and the order of ties stay as they were.
-- A rename is refused just when the two keys differ and both are places. If they're equal, or the old key isn't a place, the summary stays exactly as it was.
-- No count is ever negative, and no link leads from a place to itself.
-- The totals, places and links that a summary saves read back unchanged, as JSON and as bytes. They're always accepted, and give exactly that summary again, down to the order of ties.
-- Totals, places and links that were read are refused just when they have a negative count, a link from a place to itself or to or from a missing place, a repeated place or link, or costs that don't add up. Otherwise the summary has just those figures. So no data gives you one whose costs don't add up.
+**It's proved that nothing gets lost.** Putting the side trips back gives your original list, every side trip is a loop that the visitor really made, and the costs add up to your total. A summary's places account for all of its cost too. Merging adds the figures up, renaming keeps them, and a change that's refused leaves the summary as it was. No history makes the package panic or run forever.
+
+**The finer choices are only tested.** Those are which loops get erased, which visits are dead ends, and what a history adds to each place and link. Tests compare them with slow, simple models, on every short history and on many generated ones. Saving is proved in two halves, and only tested as a whole. Speed is only tested too.
+
+To run the proofs and the tests yourself, use `stet prove --thorough` and `stet test --thorough --scripts` in this folder.
 
 ### Where the proofs stop
-- The rules are proved for two kinds of visit: records with an Int key and any cost, essential or not, and plain text with the default cost and nothing essential. That merging matches adding is proved for the records alone, and assumes that Maps with the same entries in the same order behave alike. Saving is proved for Int and Text keys, and makes the same assumption. Other types run the same code, but your release doesn't prove the rules for them.
-- The proofs don't cover running out of memory, or a `key`, `cost` or `is_essential` of yours that panics, never returns or has effects.
-- Saving is proved in two halves: from a summary to a record of its totals, places and links and back, and from that record to JSON or bytes and back. That `encode` and `decode` join the two up is only tested.
+- They cover two kinds of visit. One is a record with an Int key and any cost, essential or not. The other is plain text with the default cost and nothing essential. Saving is proved for Int and Text keys. Other types run the same code, but your release doesn't prove the rules for them.
+- That merging matches adding is proved for those records alone. That proof and the one of saving assume that Maps with the same entries in the same order behave alike.
+- They don't cover running out of memory, or a `key`, `cost` or `is_essential` of yours that panics, never returns or has effects.
 - A side trip doesn't say which history it's from. If another history's trail has an equal one, its `steps_in` accepts yours, and returns that history's visits.
 - Your own guards may not be provable from these rules. Under `must not panic`, test `has(trip)` before `steps_in(trip)`, and write `views.get(trip.left_at)` in place of `views[trip.left_at]`.
 
-## What's only tested
-- Which loops each direction erases, that a loop inside a side trip gets a side trip of its own, which of a loop's two ends stays, the dead ends, the order of `detours()`, and that `detours()`, `side_trips()` and `outline()` neither leave out nor repeat a side trip that costs nothing. These are compared with a slow model on every walk of up to nine visits, on every choice of essential visits among up to seven, and on generated walks, some with 300 visits and side trips over 20 deep.
-- That `has` is false for every side trip that `side_trips()` doesn't list, on every pair of walks of up to five visits.
-- That with negative or huge costs, `CostOverflow` comes only when a reported total doesn't fit.
-- That the time is in proportion to the list. test/large.stet runs walks of a million visits under a time limit, with side trips nested half a million deep. Nothing checks a trail's memory.
-- Working out one history's figures: its direct cost, what it adds to each place and link, and which of those it met first. Also that this fails only if `erase_loops` would, and that a `Place` or a `Link` has each figure in the right field. These are compared with a slow model on every history of up to five visits among three places, and on generated runs of adding, merging and renaming, some with extreme costs.
-- That `add` takes time in proportion to its history, and that more histories of the same places and links take no more memory. test/large_summary.stet adds 200,000 histories over 50,000 places, and one of a million visits, under a time limit.
-- That a rename takes time in proportion to the summary. The same script renames a place that has a million links, under a time limit.
-- Saving a summary and reading it back as a whole. That's compared with the slow model after every step of generated runs, tried with other kinds of key, and done across two runs of a program (test/restart.sh).
-- That data which is cut short or lacks a figure is refused, and that what this version saves can still be read.
-- That saving and reading take time in proportion to the summary. test/large_summary.stet does both for almost two million links, under a time limit.
-- That another program can add the package with no warning of a panic or an endless loop, and be released with its own types (test/importer.sh).
+### Trails in detail
+These are proved for both directions:
+- The direct trail is some of the visits, in order, with every essential one. It starts and ends at the original places, and only makes moves that the visitor made. It has a place twice only if both visits are essential, or an essential one lies between them.
+- A side trip ends at the next visit to the place that it left. It erases every visit between those two, and none outside them.
+- Each cost is the sum for the visits that it covers. `direct_cost` makes up `total_cost` together with the detours' costs, or with the own costs at every depth.
+- In `side_trips()` and `outline()`, each entry is inside or after every earlier one. The outline has each visit once, at its true depth.
+- `steps_in` accepts every side trip that its trail gives you, and its steps cover just that range.
+- `erase_loops` succeeds if no cost is negative and their total fits in an Int. No call runs out of stack.
+
+Besides the choice of loops and dead ends, tests alone check how loops nest, which of a loop's two ends stays, and the order of `detours()`. They also check that no listing drops or repeats a side trip that costs nothing, that `has` is false for one that isn't listed, and that negative or huge costs are refused only when a total doesn't fit.
+
+### Summaries in detail
+These are proved:
+- The places' direct costs add up to `direct_cost`. Their erased costs make up the rest of `total_cost`, and so do their side trips' costs. No count is negative, and no link leads from a place to itself.
+- `add` counts a history once, and adds the cost of all its visits to `total_cost`.
+- `merge` adds up each figure, and is refused just when a sum doesn't fit. `add` does the same with one history's figures. If histories can be added both to an empty day and to a week, then merging that day into the week gives the same summary as adding them, ties included.
+- `rename` moves a place's figures and links to the new key, changes nothing else, and is refused just when the keys are two different places.
+- The listings have each place and link once, as it's looked up, with the highest cost first. Ties keep the order in which the summary took them in.
+- A summary's totals, places and links read back unchanged from both formats, and they give exactly that summary again. Figures that were read are refused just for the last four reasons under "Saving a summary", and otherwise the summary has just those figures.
+
+Tests alone check how one history's figures are worked out, including its direct cost and what it met first, and that this fails only if `erase_loops` would. They also check that a `Place` or a `Link` has each figure in the right field, that `encode` and `decode` join up the two proved halves of saving, that data which is cut short or lacks a figure is refused, and that what the first version saved is still read.
+
+### What the scripts test
+The scripts in test/ run this page's examples, and release other programs that add the package. Under a time limit, they erase a million visits, add 200,000 histories, rename a place that has a million links, and save almost two million links. They check that more histories of the same places and links take no more memory, but nothing checks a trail's memory.

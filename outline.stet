@@ -26,7 +26,8 @@ pub fn Trail.outline(self) -> List<Line<T>> {
   lines.reserve(@table.size + @table.count(row => row.trip is not none))
 
   // Both loops are counted, so that an importer can see that they end without proving any claims.
-  // The invariants show that neither count cuts the outline short.
+  // The invariants show that neither count cuts the outline short. The first of them stays out of
+  // is_on_track, since there it would leave a guard for an importer's release to prove.
   for done in 0..@table.size {
     invariant waiting.all(entry => entry.depth <= lines.size and entry.step.rank() <= @table.size)
     invariant @is_on_track(done, lines, waiting)
